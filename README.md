@@ -1,0 +1,3 @@
+# Gauging selection picker
+
+A full-screen picker for the gaugings behind a stream's rating curve.
