@@ -1,0 +1,126 @@
+// The rating curve Q = scale × (h − offset)^exponent, and how it's fitted.
+//
+// The fit is least squares on the logarithm of the flow, so a miss of 5% counts the same in a
+// drought as in a flood. Given the offset, that's a straight line with an exact answer, so only the
+// offset is searched for.
+import extra/dual { Elementary }
+import ./gauging { Discharge, Metres }
+
+pub const min_gaugings = 3
+
+// Some gaugings fit better the deeper the offset goes, without end. The search gives up at this
+// depth below the lowest stage, which is deeper than the control of any gauge.
+const max_depth_mm = 100_000
+
+pub data Point { stage: Metres, discharge: Discharge }
+
+// The offset is the stage at which the flow stops. The scale is kept as its logarithm, since that
+// of a steep curve is too small for a float.
+pub data Curve { ln_scale: F64, offset: Metres, exponent: F64 }
+
+pub type Fit = fitted(Curve) | no_curve(Obstacle)
+
+pub type Obstacle = too_few_gaugings | too_few_stages | zero_flow | not_rising | unsettled_offset
+
+// Returns the percentage by which the measured flow is above the curve's, or none if the curve has
+// no flow at that stage.
+pub fn Curve.deviation(self, point: Point) -> F64? {
+  if point.stage <= @offset { return none }
+  ln_flow = @ln_scale + @exponent * F64(point.stage - @offset).ln()
+  100.0 * (point.discharge.ln() - ln_flow).expm1()
+}
+
+pub fn fit(points: [Point]) -> Fit {
+  proved require points.size >= min_gaugings
+
+  if points.any(point => point.discharge == 0.0) { return :no_curve(:zero_flow) }
+  stages = Set.of(points.map(point => point.stage.units))
+  if stages.size < min_gaugings { return :no_curve(:too_few_stages) }
+
+  lowest = points.min_by(point => point.stage) else panic("there are points")
+  samples = points.map(point => Sample {
+    rise: F64(point.stage - lowest.stage),
+    ln_ratio: point.discharge.ln() - lowest.discharge.ln(),
+  })
+
+  depth_mm = best_depth_mm(samples)
+  depth = in_metres(depth_mm)
+  line = best_line(samples, depth)
+  if line.slope <= 0.0 { return :no_curve(:not_rising) }
+  if depth_mm == max_depth_mm { return :no_curve(:unsettled_offset) }
+
+  :fitted(Curve {
+    ln_scale: lowest.discharge.ln() + line.intercept - line.slope * depth.ln(),
+    offset: lowest.stage - Metres.units(depth_mm),
+    exponent: line.slope,
+  })
+}
+
+// A point measured from the lowest one, so that the datum's height can't affect the rounding.
+type Sample { rise: F64, ln_ratio: F64 }
+
+// `misfit` is the sum of the squares of the line's misses.
+type Line<T> { intercept: T, slope: T, misfit: T }
+
+fn in_metres(millimetres: Int) -> F64 { F64(millimetres) / 1000.0 }
+
+// Fits ln_ratio against ln(1 + rise / depth), for an offset that's `depth` below the lowest stage.
+// If `depth` is a dual number, the line comes with its derivatives.
+fn best_line<T: Elementary>(samples: [Sample], depth: T) -> Line<T> {
+  xs = samples.map(sample => (T(sample.rise) / depth).log1p())
+  count = F64(samples.size)
+  mean_y = samples.sum(sample => sample.ln_ratio) / count
+  var total_x: T = 0.0
+  for x in xs { total_x += x }
+  mean_x = total_x / T(count)
+
+  var variance: T = 0.0, covariance: T = 0.0
+  for at, sample in samples {
+    variance += (xs[at] - mean_x).powi(2)
+    covariance += (xs[at] - mean_x) * T(sample.ln_ratio - mean_y)
+  }
+
+  slope = covariance / variance
+  intercept = T(mean_y) - slope * mean_x
+  var misfit: T = 0.0
+  for at, sample in samples {
+    misfit += (intercept + slope * xs[at] - T(sample.ln_ratio)).powi(2)
+  }
+
+  Line { intercept, slope, misfit }
+}
+
+fn improves_with_depth(samples: [Sample], depth_mm: Int) -> Bool {
+  dual.derivative(depth => best_line(samples, depth).misfit, in_metres(depth_mm)) < 0.0
+}
+
+// The misfit can have several valleys, so this walks the whole range in growing steps, finds the
+// floor of each valley that it crosses, and picks the lowest. It needs no first guess, so a curve
+// never depends on the one before it.
+fn best_depth_mm(samples: [Sample]) -> Int {
+  var candidates: List<Int> = [1, max_depth_mm]
+  var shallow = 1, was_improving = improves_with_depth(samples, 1)
+  while shallow < max_depth_mm {
+    deep = min(shallow + shallow / 4 + 1, max_depth_mm)
+    is_improving = improves_with_depth(samples, deep)
+    if was_improving and not is_improving {
+      candidates.extend(valley_floor(samples, shallow, deep))
+    }
+
+    (shallow, was_improving) = (deep, is_improving)
+  }
+
+  candidates.min_by(depth_mm => best_line(samples, in_metres(depth_mm)).misfit)
+    else panic("both ends are candidates")
+}
+
+// Returns the two whole millimetres between which the misfit stops falling.
+fn valley_floor(samples: [Sample], from_mm: Int, to_mm: Int) -> [Int; 2] {
+  var shallow = from_mm, deep = to_mm
+  while deep - shallow > 1 {
+    middle = (shallow + deep) / 2
+    if improves_with_depth(samples, middle) { shallow = middle } else { deep = middle }
+  }
+
+  [shallow, deep]
+}
