@@ -1,10 +1,12 @@
 // The state of the picker, and what the user can do to it. There are no ports here.
-import ./gauging { Gauging }
+import ./rating { Rating }
 
 pub data App {
-  gaugings: List<Gauging>,
+  rating: Rating,
   // The highlighted row of the table.
   cursor: Size = 0,
 }
 
-pub fn App.new(take gaugings: List<Gauging>) -> App { App { gaugings } }
+pub fn App.new(take rating: Rating) -> App { App { rating } }
+
+pub fn App.toggle_highlighted(edit self) { @rating.toggle(@cursor) }

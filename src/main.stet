@@ -8,6 +8,7 @@ import terminal
 import extra/term_ui as ui
 import ./app { App }
 import ./gauging { Gauging }
+import ./rating { Rating }
 import ./view
 
 // Picks the gaugings that a rating curve is fitted to.
@@ -45,7 +46,7 @@ fn run_on_screen(edit app: App) -> ui.Ending {
 }
 
 fn run(options: Options) -> ui.Ending {
-  var app = App.new(load_gaugings(options.gaugings.path()))
+  var app = App.new(Rating.new(load_gaugings(options.gaugings.path())))
   run_on_screen(edit app) catch e { fail Failure { message: "can't use the terminal: {e}" } }
 }
 

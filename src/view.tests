@@ -2,11 +2,14 @@
 import extra/tui { Frame }
 import ./helpers { sample_gaugings }
 
+const up = "\x1b[A"
 const down = "\x1b[B"
+const enter = "\r"
+const select_first_three = "{enter}{down}{enter}{down}{enter}"
 
 // Returns the screen after each group of keys has been typed in turn.
 fn frame_after(groups: [Str]) -> Frame {
-  var app = App.new(sample_gaugings()), session = ui.Session.new((80, 24))
+  var app = App.new(Rating.new(sample_gaugings())), session = ui.Session.new((80, 24))
   for keys in groups {
     _ = render(edit session, edit app)
     session.send_keys(keys)
@@ -24,7 +27,45 @@ fn squeezed(line: Str) -> Text { line.words().map(word => Text(word)).join(" ") 
 
 fn highlighted_after(groups: [Str]) -> Text { squeezed(ui.highlighted_text(frame_after(groups))) }
 
+fn screen_after(groups: [Str]) -> Text { frame_after(groups).text() }
+
+// Returns the table's rows.
+fn rows_of(frame: Frame) -> List<Text> {
+  frame.text().lines().filter(line => line.starts_with("[")).map(squeezed)
+}
+
 test "a row shows a gauging, and the arrows move through them" {
-  expect highlighted_after([]) == "2024-01-15 Mill Bridge Reid 0.700 2.500"
-  expect highlighted_after([down]) == "2024-05-20 Cableway Okafor 1.200 10.000"
+  expect highlighted_after([]) == "[ ] 2024-01-15 Mill Bridge Reid 0.700 2.500 -"
+  expect highlighted_after([down]) == "[ ] 2024-05-20 Cableway Okafor 1.200 10.000 -"
+}
+
+test "three gaugings bring the curve, and every gauging's deviation" {
+  frame = frame_after([select_first_three])
+  expect frame.text().contains("3 of 5 selected")
+  expect frame.text().contains("Q = 10.0000 × (h - 0.200)^2.0000")
+  expect rows_of(frame) == [
+    "[x] 2024-01-15 Mill Bridge Reid 0.700 2.500 0.0%",
+    "[x] 2024-05-20 Cableway Okafor 1.200 10.000 0.0%",
+    "[x] 2024-11-03 Mill Bridge Okafor 2.200 40.000 0.0%",
+    "[ ] 2025-02-10 Cableway Müller 1.700 22.500 0.0%",
+    "[ ] 2025-06-01 Ford Reid 0.400 0.440 +10.0%",
+  ]
+}
+
+test "going back to two gaugings removes the curve and its deviations" {
+  screen = screen_after([select_first_three, up, enter])
+  expect screen.contains("No curve: select at least three gaugings") and not screen.contains("%")
+}
+
+test "Enter twice leaves the screen as it was" {
+  expect screen_after([select_first_three, down, down, enter, enter])
+    == screen_after([select_first_three])
+}
+
+test "a gauging at or below the offset is off the curve" {
+  var gaugings = sample_gaugings()
+  gaugings[4].stage = 0.2
+  var rating = Rating.new(gaugings)
+  for index in 0..3 { rating.toggle(index) }
+  expect deviation_text(rating, 4) == "off curve"
 }

@@ -37,7 +37,9 @@ fn main() {
   :started(child) = exec.start("{program} river.csv", options) else panic("it didn't start")
   terminal = Exec.stream(child, :input) else panic("it has no terminal")
   var screen = tui.Pane.new(80, 24, 0)
-  wait_for(terminal, edit screen, "Cableway")
+  wait_for(terminal, edit screen, "0 of 3 selected")
+  terminal.add("\r\x1b[B\r\x1b[B\r".bytes)
+  wait_for(terminal, edit screen, "(h - 0.200)^2.0000")
   terminal.add("\x11".bytes)
 
   // Read to the end, since it can't end while the terminal's buffer is full.

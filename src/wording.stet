@@ -1,0 +1,46 @@
+// How curves and numbers are written for the user.
+import ./curve { Curve, Fit, Obstacle }
+
+table advice(obstacle: Obstacle) -> Str {
+  :too_few_gaugings => "select at least three gaugings"
+  :too_few_stages   => "select gaugings at three different stages"
+  :zero_flow        => "take out the gaugings that have no flow"
+  :not_rising       => "the selected flows don't rise with the stage"
+  :unsettled_offset => "these gaugings don't settle the offset, so try a wider range"
+}
+
+pub fn fit(outcome: Fit) -> Text {
+  match outcome {
+    :fitted(current) => equation(current)
+    :no_curve(obstacle) => "No curve: {advice(obstacle)}"
+  }
+}
+
+fn equation(current: Curve) -> Text {
+  sign = if current.offset < 0 { "+" } else { "-" }
+  "Q = {scale(current.ln_scale)} × (h {sign} {current.offset.abs()})^{current.exponent.to_fixed(4)}"
+}
+
+// Keeps five significant figures, however small the scale is.
+fn scale(ln_scale: F64) -> Text {
+  log10 = ln_scale / F64(10).ln()
+  if -1.0 <= log10 < 6.0 {
+    return ln_scale.exp().to_fixed(if log10 < 0.0 { 5 } else { 4 })
+  }
+
+  "{F64(10).pow(log10 - log10.floor()).to_fixed(4)}e{log10.floor().to_fixed(0)}"
+}
+
+pub fn deviation(percent: F64) -> Text {
+  // Just above the offset, the curve's flow is so small that the percentage may be of any length.
+  if percent > 9999.0 { return ">+9999%" }
+  digits = percent.abs().to_fixed(1)
+  sign = if digits == "0.0" { "" } else if percent < 0.0 { "-" } else { "+" }
+  "{sign}{digits}%"
+}
+
+// Shows litres a second, or three significant figures of a flow that's below one litre a second.
+pub fn discharge(flow: F64) -> Text {
+  if flow == 0.0 or flow >= 0.001 { return flow.to_fixed(3) }
+  flow.to_fixed(2 - (flow.log10().floor().to_int() else panic("a positive flow has a logarithm")))
+}

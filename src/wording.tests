@@ -1,0 +1,16 @@
+test "an equation has the offset's sign, and five figures of a small scale" {
+  expect equation(Curve { ln_scale: F64(12.5).ln(), offset: 0.2, exponent: 1.75 })
+    == "Q = 12.5000 × (h - 0.200)^1.7500"
+  expect equation(Curve { ln_scale: F64(0.00123456).ln(), offset: -3.5, exponent: 6.0 })
+    == "Q = 1.2346e-3 × (h + 3.500)^6.0000"
+  expect scale(-1000.0) == "5.0760e-435"
+}
+
+test "a deviation has a sign unless it rounds to zero" {
+  expect [12.34, -100.0, -0.04, 0.04, F64.infinity()].map(deviation).join(" ")
+    == "+12.3% -100.0% 0.0% 0.0% >+9999%"
+}
+
+test "a trickle isn't shown as no flow" {
+  expect [1234.5, 0.001, 0.000412, 0.0].map(discharge).join(" ") == "1234.500 0.001 0.000412 0.000"
+}
