@@ -1,29 +1,32 @@
-// A gauge's gaugings, which of them are selected, and the curve through those. A gauging is named
-// by its index, which never changes.
+// A gauge's gaugings, which of them are selected, its datum shifts, and the curve that follows from
+// those. A gauging is named by its index, which never changes.
 import ./curve { Fit, Point }
+import ./datum { Shift }
 import ./gauging { Gauging, Metres }
 
 pub type Rating {
   pub readonly gaugings: Frozen<List<Gauging>>,
   pub readonly selected: List<Bool>,
+  pub readonly shifts: List<Shift>,
   pub readonly fit: Fit,
 }
   claim @selected.size == @gaugings.size
   // The curve is never out of date.
-  claim identical(@fit, fit_selected(@gaugings, @selected))
+  claim identical(@fit, fit_selected(@gaugings, @selected, @shifts))
 
 pub fn Rating.new(take gaugings: List<Gauging>) -> Rating {
   selected = List.filled(gaugings.size, false)
-  fit = fit_selected(gaugings, selected)
-  Rating { gaugings: Frozen.of(gaugings), selected, fit }
+  fit = fit_selected(gaugings, selected, [])
+  Rating { gaugings: Frozen.of(gaugings), selected, shifts: [], fit }
 }
 
 pub fn Rating.selected_count(self) -> Size { @selected.count(is_selected => is_selected) }
 
+// The recorded stage, with the datum shifts applied.
 pub fn Rating.stage(self, index: Size) -> Metres {
   require index < @gaugings.size
 
-  @gaugings[index].stage
+  datum.shifted_stage(@gaugings[index], @shifts)
 }
 
 // This is worked out on each call, so there's nothing to go stale. It's none if there's no curve,
@@ -37,29 +40,57 @@ pub fn Rating.deviation(self, index: Size) -> F64? {
 
 pub fn Rating.toggle(edit self, index: Size) {
   require index < @gaugings.size
-  claim identical(@gaugings, old @gaugings)
+  claim identical(@gaugings, old @gaugings) and @shifts == old @shifts
   claim every at in 0..@selected.size { (@selected[at] != (old @selected)[at]) == (at == index) }
 
   @selected[index] = not @selected[index]
-  @fit = fit_selected(@gaugings, @selected)
+  @fit = fit_selected(@gaugings, @selected, @shifts)
 }
 
-fn fit_selected(gaugings: [Gauging], selected: [Bool]) -> Fit {
+pub fn Rating.add_shift(edit self, shift: Shift) {
+  claim identical(@gaugings, old @gaugings) and @selected == old @selected
+  claim every at, gauging in @gaugings {
+    @stage(at).units - (old self).stage(at).units
+      == if gauging.date < shift.from { 0 } else { shift.millimetres }
+  }
+
+  @shifts.push(shift)
+  @fit = fit_selected(@gaugings, @selected, @shifts)
+}
+
+// Takes back the shift at this position in `shifts`.
+pub fn Rating.remove_shift(edit self, position: Size) {
+  require position < @shifts.size
+  claim identical(@gaugings, old @gaugings) and @selected == old @selected
+  claim every at, gauging in @gaugings {
+    shift = (old @shifts)[position]
+    (old self).stage(at).units - @stage(at).units
+      == if gauging.date < shift.from { 0 } else { shift.millimetres }
+  }
+
+  _ = @shifts.remove(position)
+  @fit = fit_selected(@gaugings, @selected, @shifts)
+}
+
+fn fit_selected(gaugings: [Gauging], selected: [Bool], shifts: [Shift]) -> Fit {
   require selected.size == gaugings.size
 
-  points = selected_points(gaugings, selected)
+  points = selected_points(gaugings, selected, shifts)
   if points.size < curve.min_gaugings { return :no_curve(:too_few_gaugings) }
   curve.fit(points)
 }
 
-fn selected_points(gaugings: [Gauging], selected: [Bool]) -> List<Point> {
+fn selected_points(gaugings: [Gauging], selected: [Bool], shifts: [Shift]) -> List<Point> {
   require selected.size == gaugings.size
   claim result.size == selected.count(is_selected => is_selected)
 
   var points = List<Point>()
   for at, gauging in gaugings {
     if selected[at] {
-      points.push(Point { stage: gauging.stage, discharge: gauging.discharge })
+      points.push(Point {
+        stage: datum.shifted_stage(gauging, shifts),
+        discharge: gauging.discharge,
+      })
     }
   }
 
