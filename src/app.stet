@@ -1,12 +1,55 @@
 // The state of the picker, and what the user can do to it. There are no ports here.
+import time
+import ./datum { Shift, ShiftMillimetres }
 import ./rating { Rating }
 
 pub data App {
   rating: Rating,
   // The highlighted row of the table.
   cursor: Size = 0,
+  // This is none unless the datum dialog is open.
+  datum_form: DatumForm? = none,
+}
+
+pub data DatumForm {
+  date: Text = "",
+  millimetres: Text = "",
+  mistake: Mistake? = none,
+  // The highlighted one of the shifts that were entered earlier.
+  cursor: Size = 0,
+}
+
+pub table Mistake | message: Str {
+  bad_date        | "Write the date as YYYY-MM-DD."
+  bad_millimetres | "Write whole millimetres, such as 30 or -12."
+  huge_shift      | "That shift is too large."
 }
 
 pub fn App.new(take rating: Rating) -> App { App { rating } }
 
 pub fn App.toggle_highlighted(edit self) { @rating.toggle(@cursor) }
+
+fn DatumForm.shift(self) -> Shift {
+  from = time.Date.read(@date.trim()) else fail Mistake.bad_date
+  number = @millimetres.trim().to_int() else fail Mistake.bad_millimetres
+  Shift { from, millimetres: ShiftMillimetres.of(number) else fail Mistake.huge_shift }
+}
+
+// Applies the shift and closes the form, or leaves it open to be corrected.
+pub fn App.submit_shift(edit self) {
+  edit form = @datum_form else return
+  shift = form.shift() catch mistake {
+    form.mistake = mistake
+    return
+  }
+
+  @rating.add_shift(shift)
+  @datum_form = none
+}
+
+// The form closes, so that a key that's held down can't remove one shift after another.
+pub fn App.remove_highlighted_shift(edit self) {
+  form = @datum_form else return
+  @rating.remove_shift(form.cursor)
+  @datum_form = none
+}

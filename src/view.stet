@@ -1,7 +1,8 @@
 // What the screen shows, and what each key does.
 import extra/term_ui as ui
 import extra/tui { Style }
-import ./app { App }
+import ./app { App, DatumForm }
+import ./datum_dialog
 import ./rating { Rating }
 import ./wording
 
@@ -11,6 +12,7 @@ table Column | title: Str  | width: ui.Length | align: ui.Align {
   site       | "Site"      | :fill            | :left
   party      | "Party"     | :fill            | :left
   stage      | "Stage m"   | :fit             | :right
+  shift      | "Shift"     | :fit             | :right
   discharge  | "Flow m³/s" | :fit             | :right
   deviation  | "Deviation" | :fit             | :right
 }
@@ -20,8 +22,10 @@ pub fn show(edit app: App) {
   curve_panel(app.rating)
   gauging_table(edit app)
   if ui.is_pressed(:enter, help: "toggle") { app.toggle_highlighted() }
+  if ui.is_pressed(:char('d'), mods: :ctrl, help: "datum") { app.datum_form = DatumForm {} }
   if ui.is_pressed(:char('q'), mods: :ctrl, help: "quit") { ui.quit() }
   ui.key_help()
+  datum_dialog.show(edit app)
 }
 
 fn curve_panel(rating: Rating) {
@@ -60,9 +64,14 @@ fn cell_text(rating: Rating, index: Size, column: Column) -> Text {
     :site => gauging.site
     :party => gauging.party
     :stage => "{rating.stage(index)}"
+    :shift => shift_text((rating.stage(index) - gauging.stage).units)
     :discharge => wording.discharge(gauging.discharge)
     :deviation => deviation_text(rating, index)
   }
+}
+
+fn shift_text(millimetres: Int) -> Text {
+  if millimetres == 0 { "" } else { "{wording.millimetres(millimetres)}mm" }
 }
 
 fn deviation_text(rating: Rating, index: Size) -> Text {

@@ -5,6 +5,11 @@ import ./helpers { sample_gaugings }
 const up = "\x1b[A"
 const down = "\x1b[B"
 const enter = "\r"
+const tab = "\t"
+const escape = "\x1b"
+const delete = "\x1b[3~"
+const ctrl_d = "\x04"
+const ctrl_u = "\x15"
 const select_first_three = "{enter}{down}{enter}{down}{enter}"
 
 // Returns the screen after each group of keys has been typed in turn.
@@ -68,4 +73,44 @@ test "a gauging at or below the offset is off the curve" {
   var rating = Rating.new(gaugings)
   for index in 0..3 { rating.toggle(index) }
   expect deviation_text(rating, 4) == "off curve"
+}
+
+fn shift_keys(date: Str, millimetres: Str) -> Text { "{ctrl_d}{date}{enter}{millimetres}{enter}" }
+
+test "a datum shift moves the later stages, and their deviations with them" {
+  rows = rows_of(frame_after([select_first_three, shift_keys("2025-02-10", "+10")]))
+  expect rows[2..] == [
+    "[x] 2024-11-03 Mill Bridge Okafor 2.200 40.000 0.0%",
+    "[ ] 2025-02-10 Cableway Müller 1.710 +10mm 22.500 -1.3%",
+    "[ ] 2025-06-01 Ford Reid 0.410 +10mm 0.440 -0.2%",
+  ]
+}
+
+test "a datum shift runs the fit again" {
+  screen = screen_after([select_first_three, shift_keys("2024-01-01", "-250")])
+  expect screen.contains("Q = 10.0000 × (h + 0.050)^2.0000")
+}
+
+test "a mistake in the form is explained, and shifts nothing" {
+  (date, millimetres, message) = each(
+    ("2025-02-30", "10", "Write the date"),
+    ("", "10", "Write the date"),
+    ("2025-02-10", "1.5", "Write whole millimetres"),
+    ("2025-02-10", "", "Write whole millimetres"),
+    ("2025-02-10", "1000000001", "too large"),
+  )
+  expect screen_after([shift_keys(date, millimetres)]).contains(message)
+  expect screen_after([shift_keys(date, millimetres), escape]) == screen_after([])
+}
+
+test "a wrong date gets the focus, to be typed again" {
+  corrected = screen_after([shift_keys("soon", "10"), ctrl_u, "2025-02-10", enter, enter])
+  expect corrected == screen_after([shift_keys("2025-02-10", "10")])
+}
+
+test "Delete takes back the highlighted shift, but only from their list" {
+  (first, second) = (shift_keys("2024-05-01", "7"), shift_keys("2025-01-01", "-20"))
+  expect screen_after([first, second, ctrl_d]).contains("-20 mm from 2025-01-01")
+  expect screen_after([first, second, ctrl_d, tab, tab, down, delete]) == screen_after([first])
+  expect screen_after([first, ctrl_d, delete, escape]) == screen_after([first])
 }

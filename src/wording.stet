@@ -44,3 +44,7 @@ pub fn discharge(flow: F64) -> Text {
   if flow == 0.0 or flow >= 0.001 { return flow.to_fixed(3) }
   flow.to_fixed(2 - (flow.log10().floor().to_int() else panic("a positive flow has a logarithm")))
 }
+
+pub fn millimetres(shift: Int) -> Text {
+  if shift > 0 { "+{shift}" } else { "{shift}" }
+}
