@@ -2,10 +2,14 @@
 import time
 import ./datum { Shift, ShiftMillimetres }
 import ./rating { Rating }
+import ./search { Query }
 
 pub data App {
   rating: Rating,
-  // The highlighted row of the table.
+  typed: Text = "",
+  // The table's rows, which are the indexes of the gaugings that match what's typed.
+  found: List<Size>,
+  // The highlighted row.
   cursor: Size = 0,
   // This is none unless the datum dialog is open.
   datum_form: DatumForm? = none,
@@ -25,9 +29,20 @@ pub table Mistake | message: Str {
   huge_shift      | "That shift is too large."
 }
 
-pub fn App.new(take rating: Rating) -> App { App { rating } }
+pub fn App.new(take rating: Rating) -> App {
+  found = Query.new("").find(rating.gaugings)
+  App { rating, found }
+}
 
-pub fn App.toggle_highlighted(edit self) { @rating.toggle(@cursor) }
+pub fn App.search(edit self, typed: Str) {
+  @typed = typed
+  @found = Query.new(typed).find(@rating.gaugings)
+  @cursor = 0
+}
+
+pub fn App.toggle_highlighted(edit self) {
+  if @found.get(@cursor) is some(index) { @rating.toggle(index) }
+}
 
 fn DatumForm.shift(self) -> Shift {
   from = time.Date.read(@date.trim()) else fail Mistake.bad_date

@@ -1,9 +1,10 @@
 // What the screen shows, and what each key does.
 import extra/term_ui as ui
-import extra/tui { Style }
+import extra/tui { Run, Style, StyledRange }
 import ./app { App, DatumForm }
 import ./datum_dialog
 import ./rating { Rating }
+import ./search { Query }
 import ./wording
 
 table Column | title: Str  | width: ui.Length | align: ui.Align {
@@ -20,8 +21,12 @@ table Column | title: Str  | width: ui.Length | align: ui.Align {
 // This runs again after every key, so it changes the state only inside a handler.
 pub fn show(edit app: App) {
   curve_panel(app.rating)
+  search_line(edit app)
   gauging_table(edit app)
-  if ui.is_pressed(:enter, help: "toggle") { app.toggle_highlighted() }
+
+  // The search line takes Enter first, so this only lists the key in the help.
+  _ = ui.is_pressed(:enter, help: "toggle")
+  if ui.is_pressed(:escape, help: "clear") { app.search("") }
   if ui.is_pressed(:char('d'), mods: :ctrl, help: "datum") { app.datum_form = DatumForm {} }
   if ui.is_pressed(:char('q'), mods: :ctrl, help: "quit") { ui.quit() }
   ui.key_help()
@@ -35,6 +40,17 @@ fn curve_panel(rating: Rating) {
   })
 }
 
+fn search_line(edit app: App) {
+  ui.row(gap: 1, () => {
+    ui.label("Find:", style: Style { bold: true })
+    var typed = copy app.typed
+    is_entered = ui.text_input("search", edit typed, placeholder: "site, party or date")
+    if typed != app.typed { app.search(typed) }
+    if is_entered { app.toggle_highlighted() }
+    ui.label("{app.found.size} found", style: ui.theme().muted)
+  })
+}
+
 fn gauging_table(edit app: App) {
   headings = Column.all.map(column => ui.TableColumn {
     title: column.title,
@@ -42,18 +58,35 @@ fn gauging_table(edit app: App) {
     align: column.align,
   })
 
+  query = Query.new(app.typed)
   app.cursor = ui.table_list(
     "gaugings",
     headings,
-    app.rating.gaugings.size,
+    app.found.size,
     app.cursor,
-    (row, at) => { cell(app.rating, row, Column.all[at]) },
+    takes_focus: false,
+    (row, at) => { cell(app.rating, app.found[row], Column.all[at], query) },
   )
 }
 
-fn cell(rating: Rating, index: Size, column: Column) {
+fn cell(rating: Rating, index: Size, column: Column, query: Query) {
+  text = cell_text(rating, index, column)
   style = Style { color: if rating.selected[index] { :green } else { :usual } }
-  ui.label(cell_text(rating, index, column), style: style, align: column.align)
+  if column is :date | :site | :party {
+    ui.styled_text(with_matches_marked(text, query, style), wraps: false)
+  } else {
+    ui.label(text, style: style, align: column.align)
+  }
+}
+
+fn with_matches_marked(text: Str, query: Query, style: Style) -> List<Run> {
+  marked = Style { ..style, bold: true, underline: true }
+  var ranges: List<StyledRange> = [StyledRange { start: 0, end: text.size, style }]
+  for start in query.match_offsets(text) {
+    ranges.push(StyledRange { start, end: start + 1, style: marked })
+  }
+
+  tui.styled_runs(text, ranges)
 }
 
 fn cell_text(rating: Rating, index: Size, column: Column) -> Text {

@@ -114,3 +114,28 @@ test "Delete takes back the highlighted shift, but only from their list" {
   expect screen_after([first, second, ctrl_d, tab, tab, down, delete]) == screen_after([first])
   expect screen_after([first, ctrl_d, delete, escape]) == screen_after([first])
 }
+
+test "typing narrows the table, and Enter toggles the gauging that was found" {
+  expect rows_of(frame_after(["cable 2025{enter}"]))
+    == ["[x] 2025-02-10 Cableway Müller 1.700 22.500 -"]
+  expect screen_after(["cable 2025{enter}", escape]) == screen_after([down, down, down, enter])
+}
+
+test "a search leaves the curve alone, even if it hides the selected gaugings" {
+  frame = frame_after([select_first_three, "ford"])
+  expect frame.text().contains("(h - 0.200)^2.0000") and frame.text().contains("1 found")
+  expect rows_of(frame) == ["[ ] 2025-06-01 Ford Reid 0.400 0.440 +10.0%"]
+}
+
+test "Enter does nothing if nothing was found" {
+  expect screen_after(["xyz", enter, escape]) == screen_after([])
+}
+
+test "a new search highlights its best match" {
+  expect highlighted_after([down, down, "for"]).contains("Ford")
+}
+
+test "the characters that matched are underlined" {
+  runs = frame_after(["mül 02-1"]).runs().flat_map(row => row)
+  expect runs.filter(run => run.style.underline).map(run => run.text).join(" ") == "02-1 Mül"
+}
