@@ -44,6 +44,8 @@ pub fn App.toggle_highlighted(edit self) {
   if @found.get(@cursor) is some(index) { @rating.toggle(index) }
 }
 
+pub fn App.toggle_found(edit self) { @rating.toggle_each(Set.of(@found)) }
+
 fn DatumForm.shift(self) -> Shift {
   from = time.Date.read(@date.trim()) else fail Mistake.bad_date
   number = @millimetres.trim().to_int() else fail Mistake.bad_millimetres

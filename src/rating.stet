@@ -43,7 +43,18 @@ pub fn Rating.toggle(edit self, index: Size) {
   claim identical(@gaugings, old @gaugings) and @shifts == old @shifts
   claim every at in 0..@selected.size { (@selected[at] != (old @selected)[at]) == (at == index) }
 
-  @selected[index] = not @selected[index]
+  @toggle_each(Set.of([index]))
+}
+
+// Toggles several gaugings with one refit.
+pub fn Rating.toggle_each(edit self, indexes: Set<Size>) {
+  claim identical(@gaugings, old @gaugings) and @shifts == old @shifts
+  claim every at in 0..@selected.size { (@selected[at] != (old @selected)[at]) == indexes.has(at) }
+
+  for at in 0..@selected.size {
+    if indexes.has(at) { @selected[at] = not @selected[at] }
+  }
+
   @fit = fit_selected(@gaugings, @selected, @shifts)
 }
 

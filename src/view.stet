@@ -26,6 +26,7 @@ pub fn show(edit app: App) {
 
   // The search line takes Enter first, so this only lists the key in the help.
   _ = ui.is_pressed(:enter, help: "toggle")
+  if ui.is_pressed(:char('t'), mods: :ctrl, help: "toggle all") { app.toggle_found() }
   if ui.is_pressed(:escape, help: "clear") { app.search("") }
   if ui.is_pressed(:char('d'), mods: :ctrl, help: "datum") { app.datum_form = DatumForm {} }
   if ui.is_pressed(:char('q'), mods: :ctrl, help: "quit") { ui.quit() }

@@ -9,6 +9,7 @@ const tab = "\t"
 const escape = "\x1b"
 const delete = "\x1b[3~"
 const ctrl_d = "\x04"
+const ctrl_t = "\x14"
 const ctrl_u = "\x15"
 const select_first_three = "{enter}{down}{enter}{down}{enter}"
 
@@ -138,4 +139,9 @@ test "a new search highlights its best match" {
 test "the characters that matched are underlined" {
   runs = frame_after(["mül 02-1"]).runs().flat_map(row => row)
   expect runs.filter(run => run.style.underline).map(run => run.text).join(" ") == "02-1 Mül"
+}
+
+test "Ctrl-T toggles just the gaugings that were found, and a second one takes that back" {
+  expect screen_after(["2024", ctrl_t, escape]) == screen_after([select_first_three])
+  expect screen_after([enter, "2024", ctrl_t, ctrl_t, escape]) == screen_after([enter])
 }
