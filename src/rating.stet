@@ -13,6 +13,8 @@ pub type Rating {
   claim @selected.size == @gaugings.size
   // The curve is never out of date.
   claim identical(@fit, fit_selected(@gaugings, @selected, @shifts))
+  // There's no curve with fewer than three selected gaugings.
+  claim if @selected.count(is_selected => is_selected) < 3 { @fit is :no_curve(:too_few_gaugings) }
 
 pub fn Rating.new(take gaugings: List<Gauging>) -> Rating {
   selected = List.filled(gaugings.size, false)
@@ -33,6 +35,13 @@ pub fn Rating.stage(self, index: Size) -> Metres {
 // or the curve has no flow at this gauging's stage.
 pub fn Rating.deviation(self, index: Size) -> F64? {
   require index < @gaugings.size
+  claim match fit_selected(@gaugings, @selected, @shifts) {
+    :fitted(fresh) => identical(result, fresh.deviation(Point {
+      stage: @stage(index),
+      discharge: @gaugings[index].discharge,
+    }))
+    :no_curve(_) => result is none
+  }
 
   :fitted(current) = @fit else return none
   current.deviation(Point { stage: @stage(index), discharge: @gaugings[index].discharge })
@@ -95,6 +104,15 @@ fn selected_points(gaugings: [Gauging], selected: [Bool], shifts: [Shift]) -> Li
   require selected.size == gaugings.size
   claim result.size == selected.count(is_selected => is_selected)
 
+  // Each selected gauging is there once, at its shifted stage, which leaves room for no other.
+  claim every at, gauging in gaugings {
+    if selected[at] {
+      point = result[selected[..at].count(is_selected => is_selected)]
+      point.stage == datum.shifted_stage(gauging, shifts)
+        and identical(point.discharge, gauging.discharge)
+    }
+  }
+
   var points = List<Point>()
   for at, gauging in gaugings {
     if selected[at] {
@@ -106,4 +124,15 @@ fn selected_points(gaugings: [Gauging], selected: [Bool], shifts: [Shift]) -> Li
   }
 
   points
+}
+
+// Nothing calls this. It's here so that its claim is proved.
+pub fn toggling_twice_restores(rating: Rating, index: Size) -> ProofOnly<Bool> {
+  require index < rating.gaugings.size
+  claim result
+
+  var toggled = copy rating
+  toggled.toggle(index)
+  toggled.toggle(index)
+  proof_only(toggled.selected == rating.selected and identical(toggled.fit, rating.fit))
 }
