@@ -16,10 +16,21 @@ pub type Rating {
   // There's no curve with fewer than three selected gaugings.
   claim if @selected.count(is_selected => is_selected) < 3 { @fit is :no_curve(:too_few_gaugings) }
 
+// Starts with nothing selected, and no shifts.
 pub fn Rating.new(take gaugings: List<Gauging>) -> Rating {
   selected = List.filled(gaugings.size, false)
-  fit = fit_selected(gaugings, selected, [])
-  Rating { gaugings: Frozen.of(gaugings), selected, shifts: [], fit }
+  Rating.with_choices(gaugings, selected, [])
+}
+
+pub fn Rating.with_choices(
+  take gaugings: List<Gauging>,
+  take selected: List<Bool>,
+  take shifts: List<Shift>,
+) -> Rating {
+  require selected.size == gaugings.size
+
+  fit = fit_selected(gaugings, selected, shifts)
+  Rating { gaugings: Frozen.of(gaugings), selected, shifts, fit }
 }
 
 pub fn Rating.selected_count(self) -> Size { @selected.count(is_selected => is_selected) }

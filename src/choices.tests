@@ -1,0 +1,45 @@
+import ./helpers { day, sample_gaugings }
+
+fn choices_of(toggled: [Size]) -> Choices {
+  var rating = Rating.new(sample_gaugings())
+  for index in toggled { rating.toggle(index) }
+  Choices.of(rating, [])
+}
+
+test "saved choices bring back the same rating" (rows: List<(Gauging, Bool)>, shifts: List<Shift>) {
+  gaugings = rows.map(row => row.0)
+  before = Rating.with_choices(gaugings, rows.map(row => row.1), shifts)
+  after = Choices.from_json(Choices.of(before, []).to_json()).restore(gaugings)
+  expect after.missing.is_empty() and after.rating.shifts == shifts
+
+  // Identical rows can't be told apart, so this counts them.
+  for gauging in gaugings {
+    expect Choices.of(after.rating, []).selected.count(other => other == gauging)
+      == rows.count(row => row == (gauging, true))
+  }
+}
+
+test "a new row starts unselected, and doesn't disturb the selection" {
+  var gaugings = sample_gaugings()
+  gaugings.insert(0, Gauging { ..gaugings[0], date: day("2023-01-01") })
+  expect choices_of([0, 2]).restore(gaugings).rating.selected
+    == [false, true, false, true, false, false]
+}
+
+test "one saved gauging selects only one of two identical rows" {
+  first = sample_gaugings()[0]
+  expect choices_of([0]).restore([first, first]).rating.selected == [true, false]
+}
+
+test "a gauging that was corrected is left out of the fit, but not forgotten" {
+  var gaugings = sample_gaugings()
+  gaugings[2].discharge = 41.0
+  restored = choices_of([0, 2]).restore(gaugings)
+  expect restored.rating.selected == [true, false, false, false, false]
+  expect restored.missing == [sample_gaugings()[2]]
+  expect Choices.of(restored.rating, restored.missing) == choices_of([0, 2])
+}
+
+test "other JSON isn't taken for empty choices" {
+  expect Choices.from_json(each("", `{}`, `{"name":"x"}`)) fails json.Error { .. }
+}
