@@ -13,6 +13,10 @@ pub data App {
   cursor: Size = 0,
   // This is none unless the datum dialog is open.
   datum_form: DatumForm? = none,
+  // How many of the saved selection's gaugings the CSV file no longer lists.
+  missing_count: Size = 0,
+  // Why the latest choices aren't saved.
+  save_error: Text? = none,
 }
 
 pub data DatumForm {

@@ -1,26 +1,30 @@
-// gaugings GAUGINGS
+// gaugings GAUGINGS CHOICES
 //
-// Reads the gaugings, and runs the picker on the terminal until the user quits.
+// Reads the gaugings, runs the picker on the terminal, and saves the choices as they change.
 import cli
 import io
 import screen_io { ScreenIo }
 import terminal
 import extra/term_ui as ui
 import ./app { App }
+import ./choices_file { ChoicesFile }
 import ./gauging { Gauging }
-import ./rating { Rating }
 import ./view
+import ./wording
 
 // Picks the gaugings that a rating curve is fitted to.
 data Options {
   gaugings: cli.File,  // a CSV file with the columns site, party, date, stage and discharge
+  choices: cli.File,   // a JSON file for the selection and the datum shifts, made if it's missing
 }
 
-Options is cli.Cli { gaugings as "GAUGINGS" }
+Options is cli.Cli { gaugings as "GAUGINGS", choices as "CHOICES" }
 
 // How long the program has to finish after a signal such as SIGTERM.
 const time_to_stop = 5s
+const save_interval = 250ms
 
+type State { app: App, file: ChoicesFile }
 type Failure { message: LogLine }
 
 fn load_gaugings(path: Path) -> List<Gauging> {
@@ -32,11 +36,30 @@ fn load_gaugings(path: Path) -> List<Gauging> {
   gaugings
 }
 
+fn load(options: Options) -> State {
+  gaugings = load_gaugings(options.gaugings.path())
+  (file, rating) = choices_file.open(options.choices.path(), gaugings) catch e {
+    fail Failure { message: "can't read the choices: {e}" }
+  }
+
+  State { app: App { ..App.new(rating), missing_count: file.missing.size }, file }
+}
+
+// A save that fails is tried again, so the user can carry on while they free some space.
+fn autosave(path: Path, edit state: State) {
+  if not state.file.is_behind(state.app.rating) {
+    state.app.save_error = none
+  } else if ui.every("save", save_interval) {
+    state.file.save(path, state.app.rating) catch e { state.app.save_error = "{e}" }
+  }
+}
+
 // Takes over the terminal, runs the view until it ends, and then puts the terminal back.
-fn run_on_screen(edit app: App) -> ui.Ending {
+fn run_on_screen(choices_path: Path, edit state: State) -> ui.Ending {
   (ending, received) = terminal.full_screen(time_to_stop, screen => with ScreenIo = screen.io() {
-    ui.run(edit app, (edit draft, edit provider) => with ui.View = edit provider {
-      view.show(edit draft)
+    ui.run(edit state, (edit draft, edit provider) => with ui.View = edit provider {
+      view.show(edit draft.app)
+      autosave(choices_path, edit draft)
     })
   })
 
@@ -45,9 +68,23 @@ fn run_on_screen(edit app: App) -> ui.Ending {
   ending
 }
 
+fn save_or_print(path: Path, edit state: State) {
+  if not state.file.is_behind(state.app.rating) { return }
+  state.file.save(path, state.app.rating) catch e {
+    Console.print(state.file.json_for(state.app.rating))
+    fail Failure { message: "can't save the choices, so they're printed above: {e}" }
+  }
+}
+
 fn run(options: Options) -> ui.Ending {
-  var app = App.new(Rating.new(load_gaugings(options.gaugings.path())))
-  run_on_screen(edit app) catch e { fail Failure { message: "can't use the terminal: {e}" } }
+  var state = load(options)
+  ending = run_on_screen(options.choices.path(), edit state) catch e {
+    fail Failure { message: "can't use the terminal: {e}" }
+  }
+
+  save_or_print(options.choices.path(), edit state)
+  if ending is :quit { Console.print(wording.fit(state.app.rating.fit)) }
+  ending
 }
 
 fn main() -> u8 {

@@ -3,8 +3,11 @@ import sockets { FakeSignals }
 import system { FakeDisk, FakeEnv, FakeLog, FakeStdin, FakeStdout }
 import unix { FakeTerminal }
 import ./helpers { sample_csv }
+import ./rating
 
 const ctrl_q = "\x11"
+const select_2024 = "2024\x14"
+const shift_all = "\x042000-01-01\r50\r"
 
 fn disk_with_gaugings() -> FakeDisk {
   var disk = FakeDisk.new()
@@ -12,7 +15,7 @@ fn disk_with_gaugings() -> FakeDisk {
   disk
 }
 
-with Env = FakeEnv { vars: Map(), arguments: ["river.csv"] },
+with Env = FakeEnv { vars: Map(), arguments: ["river.csv", "choices.json"] },
   Fs, Disk = disk_with_gaugings(),
   Log = FakeLog.new(),
   Signals = FakeSignals.new(),
@@ -55,4 +58,59 @@ test "a file that can't be used is refused with the reason" {
   )
   Fs.files["river.csv"] = copy contents.bytes
   expect main() == 1 and Log.lines.any(line => line.contains(reason))
+}
+
+fn saved_rating() -> rating.Rating {
+  choices_file.open("choices.json", load_gaugings("river.csv")).1
+}
+
+test "the next session carries on from the choices, and applies each shift once" {
+  run_as_written()
+  Stdin.after(1s, "{select_2024}{shift_all}{ctrl_q}")
+  expect main() == 0
+  Stdin.after(1s, ctrl_q)
+  expect main() == 0 and Stdout.out.ends_with("Q = 10.0000 × (h - 0.250)^2.0000\n")
+  expect Fs.files["river.csv"] == sample_csv
+}
+
+test "a change just before SIGTERM is saved" {
+  run_as_written()
+  Stdin.after(1s, select_2024)
+  Signals.after(1010ms, :term)
+  _ = main()
+  expect saved_rating().selected_count() == 3
+}
+
+test "choices that can't be saved are reported at once, and printed at the end" {
+  run_as_written()
+  Fs.free_bytes = 0
+  Stdin.after(1s, select_2024)
+  Stdin.after(2s, ctrl_q)
+  expect main() == 1
+  expect Stdout.out.contains("Not saved") and Stdout.out.contains(`"date": "2024-11-03"`)
+}
+
+test "a save that failed is tried again without being asked" {
+  run_as_written()
+  Fs.failing_syncs = 1
+  Stdin.after(1s, select_2024)
+  Stdin.after(3s, ctrl_q)
+  expect main() == 0 and Stdout.out.contains("Not saved")
+  expect saved_rating().selected_count() == 3
+}
+
+test "a file that doesn't hold choices is refused and left alone" {
+  run_as_written()
+  Fs.files["choices.json"] = copy sample_csv.bytes
+  expect main() == 1 and Log.lines.any(line => line.contains("can't read the choices"))
+  expect Fs.files["choices.json"] == sample_csv
+}
+
+test "the screen says if a selected gauging has gone from the CSV file" {
+  run_as_written()
+  Stdin.after(1s, "{select_2024}{ctrl_q}")
+  expect main() == 0
+  Fs.files["river.csv"] = sample_csv.replace("2.200", "2.210").into_bytes()
+  Stdin.after(1s, ctrl_q)
+  expect main() == 0 and Stdout.out.contains("1 gauging selected earlier")
 }

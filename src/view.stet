@@ -23,6 +23,7 @@ pub fn show(edit app: App) {
   curve_panel(app.rating)
   search_line(edit app)
   gauging_table(edit app)
+  warnings(app)
 
   // The search line takes Enter first, so this only lists the key in the help.
   _ = ui.is_pressed(:enter, help: "toggle")
@@ -39,6 +40,18 @@ fn curve_panel(rating: Rating) {
   ui.panel("Rating curve: {rating.selected_count()} of {rating.gaugings.size} selected", () => {
     ui.text(wording.fit(rating.fit), style: style)
   })
+}
+
+fn warnings(app: App) {
+  if app.missing_count > 0 {
+    count = app.missing_count.with_noun("gauging", "gaugings")
+    ui.text(
+      "Left out of the fit: {count} selected earlier, but no longer in the CSV file.",
+      style: Style { color: :yellow },
+    )
+  }
+
+  if app.save_error is some(reason) { ui.text("Not saved: {reason}", style: ui.theme().error) }
 }
 
 fn search_line(edit app: App) {

@@ -34,7 +34,8 @@ fn main() {
   }
 
   io.save("river.csv", gaugings)
-  :started(child) = exec.start("{program} river.csv", options) else panic("it didn't start")
+  :started(child) =
+    exec.start("{program} river.csv choices.json", options) else panic("it didn't start")
   terminal = Exec.stream(child, :input) else panic("it has no terminal")
   var screen = tui.Pane.new(80, 24, 0)
   wait_for(terminal, edit screen, "0 of 3 selected")
@@ -45,4 +46,6 @@ fn main() {
   // Read to the end, since it can't end while the terminal's buffer is full.
   while tasks.limit_waits(10s, () => terminal.next()) is not none {}
   if not exec.wait_for_end(child) is :exited(0) { panic("it didn't end cleanly") }
+  if not io.read_text("choices.json").contains("2024-11-03") { panic("the choices weren't saved") }
+  if io.read_text("river.csv") != gaugings { panic("the gaugings were changed") }
 }

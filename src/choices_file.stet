@@ -1,0 +1,70 @@
+// The file that keeps the choices between sessions.
+import io
+import ./choices { Choices }
+import ./datum { Shift }
+import ./gauging { Gauging }
+import ./rating { Rating }
+
+pub type ChoicesFile {
+  // The selected gaugings that the CSV file no longer lists.
+  pub readonly missing: List<Gauging>,
+  // What the file held when it was last read or saved, or none if there was no file.
+  contents: List<u8>?,
+  // What the last save wrote, unless it succeeded. One that failed may still have reached the disk.
+  unconfirmed: List<u8>? = none,
+  saved_selected: List<Bool>,
+  saved_shifts: List<Shift>,
+}
+
+pub data ChangedElsewhere {}
+
+ChangedElsewhere is Shown {
+  fn text(self) -> LogLine { "another program has changed the choices file" }
+}
+
+// Returns the rating that the saved choices give. With no file, nothing is selected yet.
+pub fn open(path: Path, take gaugings: List<Gauging>) -> (ChoicesFile, Rating) {
+  contents = read_if_present(path)
+  saved = if contents is some(bytes) {
+    Choices.from_json(bytes)
+  } else {
+    Choices { selected: [], datum_shifts: [] }
+  }
+
+  choices.Restored { rating, missing } = saved.restore(gaugings)
+  file = ChoicesFile {
+    missing,
+    contents,
+    saved_selected: rating.selected,
+    saved_shifts: rating.shifts,
+  }
+
+  (file, rating)
+}
+
+fn read_if_present(path: Path) -> List<u8>? {
+  io.read(path) catch io.Error { reason: :missing, .. } { return none }
+}
+
+pub fn ChoicesFile.is_behind(self, rating: Rating) -> Bool {
+  @unconfirmed is not none or @saved_selected != rating.selected or @saved_shifts != rating.shifts
+}
+
+pub fn ChoicesFile.json_for(self, rating: Rating) -> Text { Choices.of(rating, @missing).to_json() }
+
+// Refuses to overwrite what another program has saved, such as a second picker.
+pub fn ChoicesFile.save(edit self, path: Path, rating: Rating) {
+  wanted = @json_for(rating).into_bytes()
+  io.update(path, wait: 2s, current => {
+    if current is some(bytes) {
+      if @contents != bytes and @unconfirmed != bytes { fail ChangedElsewhere {} }
+      @contents = bytes
+    }
+
+    @unconfirmed = wanted
+    wanted
+  })
+
+  (@contents, @unconfirmed) = (wanted, none)
+  (@saved_selected, @saved_shifts) = (rating.selected, rating.shifts)
+}

@@ -1,0 +1,21 @@
+import system { FakeDisk, FakeLog }
+import ./helpers { sample_gaugings }
+
+with Fs, Disk = FakeDisk.new(), Log = FakeLog.new()
+
+test "a save that failed halfway isn't later taken for another program's" {
+  run_as_written()
+  var (file, rating) = open("choices.json", sample_gaugings())
+  for index, good_syncs in [each(0, 1), each(0, 1)] {
+    rating.toggle(index)
+    Fs.syncs_before_failure = good_syncs
+    expect file.save("choices.json", rating) fails io.Error { .. }
+  }
+
+  // The file may hold a failed save, so going back to the first choices needs a save too.
+  rating.toggle_each(Set.of([0, 1]))
+  expect file.is_behind(rating)
+  Fs.syncs_before_failure = none
+  file.save("choices.json", rating)
+  expect not file.is_behind(rating) and open("choices.json", sample_gaugings()).1 == rating
+}
