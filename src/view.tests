@@ -1,5 +1,7 @@
 // A Session runs the view with no terminal.
 import extra/tui { Frame }
+import ./curve
+import ./gauging { Metres }
 import ./helpers { sample_gaugings }
 
 const up = "\x1b[A"
@@ -144,4 +146,64 @@ test "the characters that matched are underlined" {
 test "Ctrl-T toggles just the gaugings that were found, and a second one takes that back" {
   expect screen_after(["2024", ctrl_t, escape]) == screen_after([select_first_three])
   expect screen_after([enter, "2024", ctrl_t, ctrl_t, escape]) == screen_after([enter])
+}
+
+type Step = toggle(SampleIndex) | shift(SampleIndex, SmallShift) | remove_first_shift | search(Text)
+type SampleIndex = Int where 0 <= it < 5
+type SmallShift = Int where -150 <= it <= 150
+
+// The model is a fresh fit to the selected gaugings, whose stages it shifts by itself. It returns
+// each row's stage and deviation.
+fn expected_rows(selected: [Bool], shifts: [(SampleIndex, SmallShift)]) -> List<(Metres, Text)> {
+  var points = List<curve.Point>(), chosen = List<curve.Point>()
+  for index, recorded in sample_gaugings() {
+    millimetres = shifts.sum(((from, amount)) => if index >= from { amount } else { 0 })
+    point = curve.Point {
+      stage: recorded.stage + Metres.units(millimetres),
+      discharge: recorded.discharge,
+    }
+
+    points.push(point)
+    if selected[index] { chosen.push(point) }
+  }
+
+  fit: curve.Fit = if chosen.size >= 3 { curve.fit(chosen) } else { :no_curve(:too_few_gaugings) }
+  points.map(point => {
+    :fitted(fresh) = fit else return (point.stage, Text("-"))
+    depth = F64(point.stage - fresh.offset)
+    if depth <= 0.0 { return (point.stage, Text("off curve")) }
+    flow = (fresh.ln_scale + fresh.exponent * depth.ln()).exp()
+    (point.stage, wording.deviation((point.discharge - flow) / flow * 100.0))
+  })
+}
+
+test "after any steps, each row has its current stage and a fresh deviation" (steps: [Step; 10]) {
+  var app = App.new(Rating.new(sample_gaugings())), session = ui.Session.new((80, 12))
+  var selected = [true; 5], shifts = List<(SampleIndex, SmallShift)>()
+  dates = sample_gaugings().map(recorded => "{recorded.date}")
+  session.send_keys(ctrl_t)
+  for step in steps {
+    match step {
+      :toggle(index) => {
+        session.send_keys("{dates[index]}{enter}")
+        selected[index] = not selected[index]
+      }
+      :shift(from, millimetres) => {
+        session.send_keys(shift_keys(dates[from], "{millimetres}"))
+        shifts.push((from, millimetres))
+      }
+      :remove_first_shift => if not shifts.is_empty() {
+        session.send_keys("{ctrl_d}{tab}{tab}{delete}")
+        _ = shifts.remove(0)
+      }
+      :search(text) => session.send_event(:paste(text))
+    }
+
+    session.send_keys(escape)
+    rows = rows_of(render(edit session, edit app))
+    for index, (stage, deviation) in expected_rows(selected, shifts) {
+      expect rows[index].starts_with(if selected[index] { "[x]" } else { "[ ]" })
+      expect rows[index].contains(" {stage} ") and rows[index].ends_with(" {deviation}")
+    }
+  }
 }
