@@ -24,15 +24,21 @@ pub fn show(edit app: App) {
   search_line(edit app)
   gauging_table(edit app)
   warnings(app)
+  if app.datum_form is none { key_help() }
 
-  // The search line takes Enter first, so this only lists the key in the help.
-  _ = ui.is_pressed(:enter, help: "toggle")
-  if ui.is_pressed(:char('t'), mods: :ctrl, help: "toggle all") { app.toggle_found() }
-  if ui.is_pressed(:escape, help: "clear") { app.search("") }
-  if ui.is_pressed(:char('d'), mods: :ctrl, help: "datum") { app.datum_form = DatumForm {} }
-  if ui.is_pressed(:char('q'), mods: :ctrl, help: "quit") { ui.quit() }
-  ui.key_help()
+  if ui.is_pressed(:char('t'), mods: :ctrl) { app.toggle_found() }
+  if ui.is_pressed(:escape) { app.search("") }
+  if ui.is_pressed(:char('d'), mods: :ctrl) { app.datum_form = DatumForm {} }
+  if ui.is_pressed(:char('q'), mods: :ctrl) { ui.quit() }
   datum_dialog.show(edit app)
+}
+
+// The library's help would leave out Enter, because the search line takes that key.
+fn key_help() {
+  ui.text(
+    "enter toggle  ctrl+t toggle found  escape clear  ctrl+d datum  ctrl+q quit",
+    style: ui.theme().muted,
+  )
 }
 
 fn curve_panel(rating: Rating) {

@@ -47,6 +47,8 @@ test "a row shows a gauging, and the arrows move through them" {
   expect highlighted_after([down]) == "[ ] 2024-05-20 Cableway Okafor 1.200 10.000 -"
 }
 
+test "the help says how to toggle" { expect screen_after([]).contains("enter toggle") }
+
 test "three gaugings bring the curve, and every gauging's deviation" {
   frame = frame_after([select_first_three])
   expect frame.text().contains("3 of 5 selected")
