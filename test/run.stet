@@ -1,6 +1,4 @@
 // Types into the built program, PROGRAM, on a terminal of its own, and checks what it draws.
-//
-// Keep this to starting, a key or two and quitting. Test whole screens with a ui.Session.
 import exec
 import io
 import net
@@ -8,22 +6,33 @@ import settings
 import tasks
 import extra/tui
 
-const gaugings = """
-  site,party,date,stage,discharge
-  Mill Bridge,Reid,2024-01-15,0.700,2.5
-  Cableway,Okafor,2024-05-20,1.200,10
-  Mill Bridge,Okafor,2024-11-03,2.200,40
-  """
+// This is far more than a gauge gathers in a century.
+const gauging_count = 100_000
+
+// Returns gaugings that lie on Q = 10 (h - 0.2)^2.
+fn gaugings_csv() -> Text {
+  var text = "site,party,date,stage,discharge\n"
+  for row in 0..gauging_count {
+    depth = F64(100 + row % 3001) / 1000.0
+    date = "{1950 + row % 75}-06-{10 + row % 19}"
+    text.add(
+      "Site {row % 7},Party {row % 11},{date},{(depth + 0.2).to_fixed(3)},{10.0 * depth * depth}\n"
+    )
+  }
+
+  text
+}
 
 // Plays the program's output on `screen`, which is a terminal emulator, until that shows `text`.
 fn wait_for(terminal: net.Conn, edit screen: tui.Pane, text: Str) {
   while not screen.frame(0).text().contains(text) {
-    output = tasks.limit_waits(10s, () => terminal.next()) catch _ { none }
+    output = tasks.limit_waits(30s, () => terminal.next()) catch _ { none }
     _ = screen.push(output else panic("it didn't show {text}, but {screen.frame(0).text()}"))
   }
 }
 
-fn main() {
+// Runs one session. Each step has some keys, and what the screen has to show after them.
+fn play(steps: [(Str, Str)]) {
   program = settings.program("PROGRAM") else panic("PROGRAM isn't set")
   options = exec.Start {
     input: :terminal,
@@ -33,19 +42,31 @@ fn main() {
     input_permit: exec.any_input(),
   }
 
-  io.save("river.csv", gaugings)
   :started(child) =
     exec.start("{program} river.csv choices.json", options) else panic("it didn't start")
   terminal = Exec.stream(child, :input) else panic("it has no terminal")
   var screen = tui.Pane.new(80, 24, 0)
-  wait_for(terminal, edit screen, "0 of 3 selected")
-  terminal.add("\r\x1b[B\r\x1b[B\r".bytes)
-  wait_for(terminal, edit screen, "(h - 0.200)^2.0000")
-  terminal.add("\x11".bytes)
+  wait_for(terminal, edit screen, "Rating curve")
+  for (keys, expected) in steps {
+    terminal.add(keys.bytes)
+    wait_for(terminal, edit screen, expected)
+  }
 
-  // Read to the end, since it can't end while the terminal's buffer is full.
-  while tasks.limit_waits(10s, () => terminal.next()) is not none {}
+  // Quit, and read to the end, since it can't end while the terminal's buffer is full.
+  terminal.add("\x11".bytes)
+  while tasks.limit_waits(30s, () => terminal.next()) is not none {}
   if not exec.wait_for_end(child) is :exited(0) { panic("it didn't end cleanly") }
-  if not io.read_text("choices.json").contains("2024-11-03") { panic("the choices weren't saved") }
+}
+
+fn main() {
+  gaugings = gaugings_csv()
+  io.save("river.csv", gaugings)
+  play([
+    ("\x14", "Q = 10.0000 × (h - 0.200)^2.0000"),
+    ("site 2024", "1333 found"),
+    ("\r", "99999 of 100000 selected"),
+    ("\x041950-01-01\r35\r", "(h - 0.235)"),
+  ])
+  play([("", "99999 of 100000 selected"), ("", "(h - 0.235)")])
   if io.read_text("river.csv") != gaugings { panic("the gaugings were changed") }
 }
