@@ -11,3 +11,15 @@
 4. Every deviation that I see comes from the current curve and the current stages.
 5. A gauging that I left out has no pull on the curve.
 6. My field records are never changed.
+
+## Other rules
+- The fit is least squares on the logarithm of the discharge, with every selected gauging weighted alike. The offset is a whole number of millimetres, from 1 mm to 100 m below the lowest selected stage.
+- There's no curve, and the screen says why, if the selected gaugings have fewer than three different stages, include one with no flow, don't rise with the stage, or fit best with the offset at the full 100 m.
+- A deviation is (measured - curve) / curve, so a positive one means more water than the curve gives. A gauging at or below the offset shows "off curve".
+- The table shows each stage with its shifts applied, and their total beside it. Shifts add up, and may be entered in any order of dates.
+- A gauging starts unselected, including one that's added to the CSV file later. A search never changes the selection or the curve.
+- Rows are in date order, or best match first during a search. Every typed word has to match within one field. A word of digits and hyphens has to appear as typed, and any other matches its letters in order, whatever their case and accents.
+- The CSV file is UTF-8 with commas. Its columns may be in any order and case, and others are ignored. Dates are YYYY-MM-DD. A file with a bad row, or with no rows, is refused whole.
+- A discharge can't be negative. A recorded stage or a shift beyond ±1,000 km is refused, so that sums stay exact.
+- A saved selection knows a gauging by all five of its values. One that's since been edited or removed is left out of the fit, with a warning. It stays in the choices file until it's deleted there by hand, so opening the wrong CSV file loses nothing.
+- A choices file that can't be read, or that another program has changed since it was read, is never overwritten. A failed save is shown and tried again. If it still fails at the end, the choices are printed, and the exit code is 1.
