@@ -38,6 +38,7 @@ pub fn Rating.selected_count(self) -> Size { @selected.count(is_selected => is_s
 // The recorded stage, with the datum shifts applied.
 pub fn Rating.stage(self, index: Size) -> Metres {
   require index < @gaugings.size
+  claim if @shifts.is_empty() { result == @gaugings[index].stage }
 
   datum.shifted_stage(@gaugings[index], @shifts)
 }
@@ -105,6 +106,9 @@ pub fn Rating.remove_shift(edit self, position: Size) {
 
 fn fit_selected(gaugings: [Gauging], selected: [Bool], shifts: [Shift]) -> Fit {
   require selected.size == gaugings.size
+  claim if selected.count(is_selected => is_selected) >= 3 {
+    identical(result, curve.fit(selected_points(gaugings, selected, shifts)))
+  }
 
   points = selected_points(gaugings, selected, shifts)
   if points.size < curve.min_gaugings { return :no_curve(:too_few_gaugings) }
