@@ -31,17 +31,18 @@ test "gaugings on a power curve give back that curve" (
 // The misfit of the best curve with this offset, by the textbook's formula.
 fn plain_misfit(points: [Point], offset_mm: Int) -> F64 {
   pairs = points.map(point => (F64(point.stage.units - offset_mm).ln(), point.discharge.ln()))
-  (count, x, y) = (F64(pairs.size), pairs.sum(pair => pair.0), pairs.sum(pair => pair.1))
-  xx = pairs.sum(pair => pair.0 * pair.0) - x * x / count
-  xy = pairs.sum(pair => pair.0 * pair.1) - x * y / count
-  yy = pairs.sum(pair => pair.1 * pair.1) - y * y / count
+  mean_x = pairs.sum(pair => pair.0) / F64(pairs.size)
+  mean_y = pairs.sum(pair => pair.1) / F64(pairs.size)
+  xx = pairs.sum(((x, _)) => (x - mean_x) * (x - mean_x))
+  xy = pairs.sum(((x, y)) => (x - mean_x) * (y - mean_y))
+  yy = pairs.sum(((_, y)) => (y - mean_y) * (y - mean_y))
   yy - xy * xy / xx
 }
 
 type StageMm = Int where 0 <= it <= 4000
 type ErrorPercent = Int where -30 <= it <= 30
 
-test "no other offset fits scattered gaugings better" (readings: [(StageMm, ErrorPercent); 5]) {
+fn expect_best_offset(readings: [(StageMm, ErrorPercent)]) {
   points = points_of(readings.map(((mm, error)) => (mm, F64(mm + 150).pow(1.7) * F64(100 + error))))
   :fitted(curve) = fit_of(points) else return
   misfit = points.sum(point => {
@@ -55,6 +56,14 @@ test "no other offset fits scattered gaugings better" (readings: [(StageMm, Erro
     expect misfit <= plain_misfit(points, lowest_mm - depth_mm) + 1e-6
     depth_mm += depth_mm / 50 + 1
   }
+}
+
+test "no other offset fits scattered gaugings better" (readings: [(StageMm, ErrorPercent); 5]) {
+  expect_best_offset(readings)
+}
+
+test "no other offset fits better when the stages are a millimetre apart" {
+  expect_best_offset([(151, 1), (151, 1), (149, -30), (150, -16), (150, -15)])
 }
 
 test "gaugings that no rating curve suits get the reason, and no curve" {
