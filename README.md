@@ -14,7 +14,7 @@ The second file keeps your selection and datum shifts. It's made at your first c
 
 | Key | What it does |
 |-|-|
-| letters and digits | Find gaugings, as in `mill oka 2024` |
+| letters and digits | Find gaugings, as in `mill tane 2024` |
 | Up, Down, Page Up, Page Down | Move through those found |
 | Enter | Toggle the highlighted gauging |
 | Ctrl-T | Toggle every gauging that was found |
