@@ -1,5 +1,6 @@
 // A gauge's gaugings, which of them are selected, its datum shifts, and the curve that follows from
 // those. A gauging is named by its index, which never changes.
+import time
 import ./curve { Fit, Point }
 import ./datum { Shift }
 import ./gauging { Gauging, Metres }
@@ -18,6 +19,9 @@ pub type Rating {
 
 // Starts with nothing selected, and no shifts.
 pub fn Rating.new(take gaugings: List<Gauging>) -> Rating {
+  claim identical(result.gaugings.value, old gaugings)
+  claim not result.selected.has(true) and result.shifts.is_empty()
+
   selected = List.filled(gaugings.size, false)
   Rating.with_choices(gaugings, selected, [])
 }
@@ -28,6 +32,8 @@ pub fn Rating.with_choices(
   take shifts: List<Shift>,
 ) -> Rating {
   require selected.size == gaugings.size
+  claim identical(result.gaugings.value, old gaugings)
+  claim result.selected == old selected and result.shifts == old shifts
 
   fit = fit_selected(gaugings, selected, shifts)
   Rating { gaugings: Frozen.of(gaugings), selected, shifts, fit }
@@ -39,8 +45,14 @@ pub fn Rating.selected_count(self) -> Size { @selected.count(is_selected => is_s
 pub fn Rating.stage(self, index: Size) -> Metres {
   require index < @gaugings.size
   claim if @shifts.is_empty() { result == @gaugings[index].stage }
+  claim result.units - @gaugings[index].stage.units == total_shift(@shifts, @gaugings[index].date)
 
   datum.shifted_stage(@gaugings[index], @shifts)
+}
+
+// The millimetres of all the shifts that had begun by this date.
+spec fn total_shift(shifts: [Shift], date: time.Date) -> Int {
+  shifts.sum(shift => if date < shift.from { 0 } else { shift.millimetres })
 }
 
 // This is worked out on each call, so there's nothing to go stale. It's none if there's no curve,
@@ -81,6 +93,7 @@ pub fn Rating.toggle_each(edit self, indexes: Set<Size>) {
 
 pub fn Rating.add_shift(edit self, shift: Shift) {
   claim identical(@gaugings, old @gaugings) and @selected == old @selected
+  claim @shifts == old @shifts + [shift]
   claim every at, gauging in @gaugings {
     @stage(at).units - (old self).stage(at).units
       == if gauging.date < shift.from { 0 } else { shift.millimetres }
@@ -94,6 +107,7 @@ pub fn Rating.add_shift(edit self, shift: Shift) {
 pub fn Rating.remove_shift(edit self, position: Size) {
   require position < @shifts.size
   claim identical(@gaugings, old @gaugings) and @selected == old @selected
+  claim @shifts == (old @shifts)[..position] + (old @shifts)[position + 1..]
   claim every at, gauging in @gaugings {
     shift = (old @shifts)[position]
     (old self).stage(at).units - @stage(at).units
