@@ -16,6 +16,17 @@ pub data Restored { rating: Rating, missing: List<Gauging> }
 
 // The missing gaugings stay selected, so that opening the wrong CSV file can't erase a selection.
 pub fn Choices.of(rating: Rating, missing: [Gauging]) -> Choices {
+  claim result.datum_shifts == rating.shifts
+  claim result.selected.size == rating.selected_count() + missing.size
+  claim identical(result.selected[rating.selected_count()..], missing)
+
+  // Each selected gauging is there once, which leaves room for no other.
+  claim every at, gauging in rating.gaugings.value {
+    if rating.selected[at] {
+      identical(result.selected[rating.selected[..at].count(is_selected => is_selected)], gauging)
+    }
+  }
+
   var selected = List<Gauging>()
   for index, gauging in rating.gaugings.value {
     if rating.selected[index] { selected.push(gauging) }
@@ -26,14 +37,57 @@ pub fn Choices.of(rating: Rating, missing: [Gauging]) -> Choices {
 }
 
 pub fn Choices.restore(self, take gaugings: List<Gauging>) -> Restored {
+  claim identical(result.rating.gaugings.value, old gaugings)
+  claim result.rating.shifts == @datum_shifts
+
+  // Only a gauging that was saved is selected.
+  claim every at, gauging in old gaugings {
+    if result.rating.selected[at] {
+      any saved in @selected { identity(saved) == identity(gauging) }
+    }
+  }
+
+  // None that was saved is forgotten.
+  claim result.rating.selected_count() + result.missing.size == @selected.size
+  claim every saved in @selected {
+    is_accounted_for(saved, old gaugings, result.rating.selected, result.missing)
+  }
+
+  // A saved gauging is only reported missing if no row is left for it.
+  claim every at, gauging in old gaugings {
+    if not result.rating.selected[at] {
+      every lost in result.missing { identity(lost) != identity(gauging) }
+    }
+  }
+
   // Rows can be identical, so each saved gauging claims just one of them.
   var unclaimed = Map<Identity, List<Size>>()
   for index, gauging in reverse gaugings {
+    invariant lists_rows(unclaimed, gaugings)
+    invariant every at in 0..gaugings.size {
+      is_unclaimed(unclaimed, gaugings, at) == (at >= index)
+    }
+
     unclaimed.get_or_insert(identity(gauging), []).push(index)
   }
 
   var selected = List.filled(gaugings.size, false), missing = List<Gauging>()
-  for gauging in @selected {
+  for done, gauging in @selected {
+    invariant selected.size == gaugings.size and lists_rows(unclaimed, gaugings)
+    invariant every at in 0..gaugings.size { is_unclaimed(unclaimed, gaugings, at) != selected[at] }
+    invariant selected.count(is_selected => is_selected) + missing.size == done
+    invariant every saved in @selected[..done] {
+      is_accounted_for(saved, gaugings, selected, missing)
+    }
+
+    invariant every at, row in gaugings {
+      if selected[at] {
+        any saved in @selected { identity(saved) == identity(row) }
+      } else {
+        every lost in missing { identity(lost) != identity(row) }
+      }
+    }
+
     if edit unclaimed.get(identity(gauging)) is some(indexes) and indexes.pop() is some(index) {
       selected[index] = true
     } else {
@@ -42,6 +96,34 @@ pub fn Choices.restore(self, take gaugings: List<Gauging>) -> Restored {
   }
 
   Restored { rating: Rating.with_choices(gaugings, selected, @datum_shifts), missing }
+}
+
+spec fn is_accounted_for(
+  saved: Gauging,
+  rows: [Gauging],
+  selected: [Bool],
+  missing: [Gauging],
+) -> Bool {
+  (any lost in missing { identical(lost, saved) }) or any at, row in rows {
+    selected.get(at) == true and identity(row) == identity(saved)
+  }
+}
+
+// Each list has rows of its own identity, from the last to the first.
+spec fn lists_rows(unclaimed: Map<Identity, List<Size>>, gaugings: [Gauging]) -> Bool {
+  every key, indexes in unclaimed {
+    every at, index in indexes {
+      index < gaugings.size
+        and identity(gaugings[index]) == key
+        and every earlier in 0..at { indexes[earlier] > index }
+    }
+  }
+}
+
+spec fn is_unclaimed(unclaimed: Map<Identity, List<Size>>, gaugings: [Gauging], at: Int) -> Bool {
+  gaugings.get(at) is some(gauging)
+    and unclaimed.get(identity(gauging)) is some(indexes)
+    and indexes.any(index => index == at)
 }
 
 // A gauging as a Map's key, which can't hold a float.

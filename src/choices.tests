@@ -40,6 +40,19 @@ test "a gauging that was corrected is left out of the fit, but not forgotten" {
   expect Choices.of(restored.rating, restored.missing) == choices_of([0, 2])
 }
 
+// The claims on `restore` rely on `identity`, so they can't tell if it leaves a value out.
+test "a row that differs in any one value isn't taken for the saved gauging" {
+  saved = sample_gaugings()[0]
+  other = each(
+    Gauging { ..saved, site: "Mill bridge" },
+    Gauging { ..saved, party: "Reed" },
+    Gauging { ..saved, date: day("2024-01-16") },
+    Gauging { ..saved, stage: 0.701 },
+    Gauging { ..saved, discharge: 2.500001 },
+  )
+  expect choices_of([0]).restore([other, saved]).rating.selected == [false, true]
+}
+
 test "other JSON isn't taken for empty choices" {
   expect Choices.from_json(each("", `{}`, `{"name":"x"}`)) fails json.Error { .. }
 }
