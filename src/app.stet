@@ -34,23 +34,46 @@ pub table Mistake | message: Str {
 }
 
 pub fn App.new(take rating: Rating) -> App {
+  claim identical(result.rating, old rating)
+
   found = Query.new("").find(rating.gaugings)
   App { rating, found }
 }
 
 pub fn App.search(edit self, typed: Str) {
+  claim identical(@rating, old @rating)
+
   @typed = typed
   @found = Query.new(typed).find(@rating.gaugings)
   @cursor = 0
 }
 
 pub fn App.toggle_highlighted(edit self) {
+  claim identical(self, App { ..old self, rating: @rating })
+  claim identical(@rating.gaugings, old @rating.gaugings) and @rating.shifts == old @rating.shifts
+  claim every at, was_selected in old @rating.selected {
+    (@rating.selected[at] != was_selected) == (@cursor < @found.size and at == @found[@cursor])
+  }
+
   if @found.get(@cursor) is some(index) { @rating.toggle(index) }
 }
 
-pub fn App.toggle_found(edit self) { @rating.toggle_each(Set.of(@found)) }
+pub fn App.toggle_found(edit self) {
+  claim identical(self, App { ..old self, rating: @rating })
+  claim identical(@rating.gaugings, old @rating.gaugings) and @rating.shifts == old @rating.shifts
+  claim every at, was_selected in old @rating.selected {
+    (@rating.selected[at] != was_selected) == @found.has(at)
+  }
+
+  @rating.toggle_each(Set.of(@found))
+}
 
 fn DatumForm.shift(self) -> Shift {
+  claim if succeeds {
+    time.Date.read(@date.trim()) == result.from
+      and @millimetres.trim().to_int() == result.millimetres
+  }
+
   from = time.Date.read(@date.trim()) else fail Mistake.bad_date
   number = @millimetres.trim().to_int() else fail Mistake.bad_millimetres
   Shift { from, millimetres: ShiftMillimetres.of(number) else fail Mistake.huge_shift }
@@ -58,6 +81,14 @@ fn DatumForm.shift(self) -> Shift {
 
 // Applies the shift and closes the form, or leaves it open to be corrected.
 pub fn App.submit_shift(edit self) {
+  claim identical(@rating.gaugings, old @rating.gaugings)
+    and @rating.selected == old @rating.selected
+  claim if old @datum_form is some(form) and form.shift() returns shift {
+    @rating.shifts == old @rating.shifts + [shift] and @datum_form is none
+  } else {
+    identical(@rating, old @rating)
+  }
+
   edit form = @datum_form else return
   shift = form.shift() catch mistake {
     form.mistake = mistake
@@ -70,6 +101,12 @@ pub fn App.submit_shift(edit self) {
 
 // The form closes, so that a key that's held down can't remove one shift after another.
 pub fn App.remove_highlighted_shift(edit self) {
+  claim identical(@rating.gaugings, old @rating.gaugings)
+    and @rating.selected == old @rating.selected
+  claim if old @datum_form is some(form) {
+    @rating.shifts == (old @rating.shifts)[..form.cursor] + (old @rating.shifts)[form.cursor + 1..]
+  }
+
   form = @datum_form else return
   @rating.remove_shift(form.cursor)
   @datum_form = none
