@@ -3,16 +3,11 @@ import extra/tui { Frame }
 import ./curve
 import ./gauging { Metres }
 import ./helpers { sample_gaugings }
+import ./screen_helpers {
+  ctrl_d, ctrl_t, ctrl_u, delete, down, enter, escape, render, rows_of, shift_keys, squeezed, tab,
+  up,
+}
 
-const up = "\x1b[A"
-const down = "\x1b[B"
-const enter = "\r"
-const tab = "\t"
-const escape = "\x1b"
-const delete = "\x1b[3~"
-const ctrl_d = "\x04"
-const ctrl_t = "\x14"
-const ctrl_u = "\x15"
 const select_first_three = "{enter}{down}{enter}{down}{enter}"
 
 // Returns the screen after each group of keys has been typed in turn.
@@ -26,21 +21,9 @@ fn frame_after(groups: [Str]) -> Frame {
   render(edit session, edit app)
 }
 
-fn render(edit session: ui.Session, edit app: App) -> Frame {
-  session.render((edit provider) => with ui.View = edit provider { show(edit app) })
-}
-
-// Leaves one space between words, so that tests don't depend on the columns' widths.
-fn squeezed(line: Str) -> Text { line.words().map(word => Text(word)).join(" ") }
-
 fn highlighted_after(groups: [Str]) -> Text { squeezed(ui.highlighted_text(frame_after(groups))) }
 
 fn screen_after(groups: [Str]) -> Text { frame_after(groups).text() }
-
-// Returns the table's rows.
-fn rows_of(frame: Frame) -> List<Text> {
-  frame.text().lines().filter(line => line.starts_with("[")).map(squeezed)
-}
 
 test "a row shows a gauging, and the arrows move through them" {
   expect highlighted_after([]) == "[ ] 2024-01-15 Mill Bridge Reid 0.700 2.500 -"
@@ -79,8 +62,6 @@ test "a gauging at or below the offset is off the curve" {
   for index in 0..3 { rating.toggle(index) }
   expect deviation_text(rating, 4) == "off curve"
 }
-
-fn shift_keys(date: Str, millimetres: Str) -> Text { "{ctrl_d}{date}{enter}{millimetres}{enter}" }
 
 test "a datum shift moves the later stages, and their deviations with them" {
   rows = rows_of(frame_after([select_first_three, shift_keys("2025-02-10", "+10")]))

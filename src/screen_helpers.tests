@@ -1,0 +1,36 @@
+// Keys to type into the view, and ways to read what it draws.
+import extra/term_ui as ui
+import extra/tui { Frame }
+import ./app { App }
+import ./view
+
+pub const up = "\x1b[A"
+pub const down = "\x1b[B"
+pub const page_up = "\x1b[5~"
+pub const page_down = "\x1b[6~"
+pub const enter = "\r"
+pub const tab = "\t"
+pub const escape = "\x1b"
+pub const delete = "\x1b[3~"
+pub const ctrl_d = "\x04"
+pub const ctrl_t = "\x14"
+pub const ctrl_u = "\x15"
+
+pub fn shift_keys(date: Str, millimetres: Str) -> Text {
+  "{ctrl_d}{date}{enter}{millimetres}{enter}"
+}
+
+pub fn render(edit session: ui.Session, edit app: App) -> Frame {
+  session.render((edit provider) => with ui.View = edit provider { view.show(edit app) })
+}
+
+// Leaves one space between words, so that tests don't depend on the columns' widths.
+pub fn squeezed(line: Str) -> Text { line.words().map(word => Text(word)).join(" ") }
+
+// Returns the table's rows, without the scrollbar.
+pub fn rows_of(frame: Frame) -> List<Text> {
+  frame.text()
+    .lines()
+    .filter(line => line.starts_with("["))
+    .map(line => squeezed(line.trim_suffix("┃")))
+}
