@@ -28,10 +28,25 @@ fn scale(ln_scale: F64) -> Text {
     return ln_scale.exp().to_fixed(if log10 < 0.0 { 5 } else { 4 })
   }
 
-  "{F64(10).pow(log10 - log10.floor()).to_fixed(4)}e{log10.floor().to_fixed(0)}"
+  with_exponent(log10, places: 4)
+}
+
+// Writes the number that has this logarithm, as in 1.23e-7.
+fn with_exponent(log10: F64, places: Int) -> Text {
+  require 0 <= places <= 100
+
+  exponent = log10.floor()
+  digits = F64(10).pow(log10 - exponent).to_fixed(places)
+  if digits.starts_with("10") {
+    return "{F64(1).to_fixed(places)}e{(exponent + 1.0).to_fixed(0)}"
+  }
+
+  "{digits}e{exponent.to_fixed(0)}"
 }
 
 pub fn deviation(percent: F64) -> Text {
+  claim never panics
+
   // Just above the offset, the curve's flow is so small that the percentage may be of any length.
   if percent > 9999.0 { return ">+9999%" }
   digits = percent.abs().to_fixed(1)
@@ -39,10 +54,14 @@ pub fn deviation(percent: F64) -> Text {
   "{sign}{digits}%"
 }
 
-// Shows litres a second, or three significant figures of a flow that's below one litre a second.
+// Shows litres a second, or three significant figures of a flow that's below one litre a second or
+// beyond any river's. It has to stay short, or one flow would squeeze every row's other columns.
 pub fn discharge(flow: F64) -> Text {
-  if flow == 0.0 or flow >= 0.001 { return flow.to_fixed(3) }
-  flow.to_fixed(2 - (flow.log10().floor().to_int() else panic("a positive flow has a logarithm")))
+  claim never panics
+
+  if flow == 0.0 or 0.001 <= flow < 1e6 { return flow.to_fixed(3) }
+  if 0.0001 <= flow < 0.001 { return flow.to_fixed(6) }
+  with_exponent(flow.log10(), places: 2)
 }
 
 pub fn millimetres(shift: Int) -> Text {

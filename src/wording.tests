@@ -14,3 +14,8 @@ test "a deviation has a sign unless it rounds to zero" {
 test "a trickle isn't shown as no flow" {
   expect [1234.5, 0.001, 0.000412, 0.0].map(discharge).join(" ") == "1234.500 0.001 0.000412 0.000"
 }
+
+test "a flow that would take many digits gets an exponent" {
+  expect [0.0000412, 1e-300, 5e-324, 999_999.5, 1e6, 9.999e20].map(discharge).join(" ")
+    == "4.12e-5 1.00e-300 4.94e-324 999999.500 1.00e6 1.00e21"
+}

@@ -1,0 +1,150 @@
+// These tests draw generated files, and read each row's numbers back from the screen.
+import time
+import extra/term_ui as ui
+import ./app { App }
+import ./curve { Fit, Point }
+import ./datum { Shift }
+import ./gauging { Gauging, Metres }
+import ./helpers { day, sample_gaugings }
+import ./rating { Rating }
+import ./screen_helpers { page_down, render, rows_of }
+
+type Row { gauging: Gauging, is_selected: Bool }
+
+fn quoted(cell: Str) -> Text { "\"{cell.replace("\"", "\"\"")}\"" }
+
+fn csv_of(rows: [Row]) -> Text {
+  var text = "site,party,date,stage,discharge\n"
+  for row in rows {
+    Gauging { site, party, date, stage, discharge } = row.gauging
+    text.add("{quoted(site)},{quoted(party)},{date},{stage},{discharge}\n")
+  }
+
+  text
+}
+
+// Pages through the whole table on a screen of 80 columns, and returns each row once.
+fn drawn_rows(take rating: Rating) -> List<Text> {
+  count = rating.gaugings.size
+  var app = App.new(rating), session = ui.Session.new((80, 14))
+  var rows = rows_of(render(edit session, edit app))
+  while rows.size < count {
+    session.send_keys(page_down)
+
+    // Once the table scrolls, the highlight is on its bottom row.
+    page = rows_of(render(edit session, edit app))
+    rows.extend(page.last_items(app.cursor + 1 - rows.size))
+  }
+
+  rows
+}
+
+fn shift_mm(recorded: Gauging, shifts: [Shift]) -> Int {
+  shifts.filter(shift => not recorded.date.is_before(shift.from)).sum(shift => shift.millimetres)
+}
+
+fn point_of(recorded: Gauging, shifts: [Shift]) -> Point {
+  stage = Metres.units(recorded.stage.units + shift_mm(recorded, shifts))
+  Point { stage, discharge: recorded.discharge }
+}
+
+// A flow is right to the litre, or to three figures if it's under a litre or has an exponent.
+fn is_flow(shown: Str, flow: F64) -> Bool {
+  (digits, exponent) = shown.cut('e')
+  number = digits.to_float() else return false
+  if flow == 0.0 { return shown == "0.000" }
+  if flow >= 0.001 and exponent is none { return (number - flow).abs() <= 0.000_500_1 }
+  power = (exponent else "0").to_float() else return false
+  (number.log10() + power - flow.log10()).abs() <= F64(1.005_001).log10()
+}
+
+fn is_deviation(shown: Str, fit: Fit, point: Point) -> Bool {
+  :fitted(fresh) = fit else return shown == "-"
+  if point.stage <= fresh.offset { return shown == "off-curve" }
+  ln_flow = fresh.ln_scale + fresh.exponent * F64(point.stage - fresh.offset).ln()
+  percent = ((point.discharge.ln() - ln_flow).exp() - 1.0) * 100.0
+  if percent > 9999.0 { return shown == ">+9999%" }
+  shown.strip_suffix("%")?.to_float() is some(number) and (number - percent).abs() <= 0.050_001
+}
+
+fn expect_drawn(in_file: [Row], shifts: [Shift]) {
+  rows = in_file.sorted_by(row => row.gauging.date)
+  chosen = rows.filter(row => row.is_selected).map(row => point_of(row.gauging, shifts))
+  fit: Fit = if chosen.size >= 3 { curve.fit(chosen) } else { :no_curve(:too_few_gaugings) }
+
+  gaugings = gauging.from_csv(csv_of(in_file)) catch e { panic("the file was refused: {e}") }
+  drawn = drawn_rows(Rating.with_choices(gaugings, rows.map(row => row.is_selected), shifts))
+  expect drawn.size == rows.size
+  for at, row in rows {
+    expect drawn[at].starts_with(
+      "{if row.is_selected { "[x]" } else { "[ ]" }} {row.gauging.date} "
+    )
+
+    // The names may have any number of words, so the numbers are read from the right.
+    line = drawn[at].replace("off curve", "off-curve")
+    [.., before_shift, before_flow, flow, deviation] = line.words().list() else {
+      panic("a row is cut short: {line}")
+    }
+
+    point = point_of(row.gauging, shifts)
+    millimetres = shift_mm(row.gauging, shifts)
+    if millimetres == 0 {
+      expect before_flow == "{point.stage}"
+    } else {
+      expect before_shift == "{point.stage}"
+      expect before_flow == "{if millimetres > 0 { "+" } else { "" }}{millimetres}mm"
+    }
+
+    expect is_flow(flow, point.discharge)
+    expect is_deviation(deviation, fit, point)
+  }
+}
+
+test "any file that's accepted is drawn with the right numbers" (
+  first: Row,
+  others: List<Row>,
+  shifts: List<Shift>,
+) {
+  expect_drawn([first] + others, shifts)
+}
+
+type Reading { day: DayOfRecord, stage_mm: StageMm, error: ErrorPercent, is_selected: Bool }
+type DayOfRecord = Int where 0 <= it <= 20
+type StageMm = Int where 0 <= it <= 4000
+type ErrorPercent = Int where -30 <= it <= 30
+type SmallShift = Int where -300 <= it <= 300
+
+fn date_of(number: DayOfRecord) -> time.Date { day("2025-03-{10 + number}") }
+
+// Rows of any values seldom have a curve, so these are scattered about one.
+test "every row of a long record has its own stage, flow and deviation" (
+  readings: [Reading; 30],
+  resets: [(DayOfRecord, SmallShift); 3],
+) {
+  rows = readings.map(reading => Row {
+    gauging: Gauging {
+      site: "Weir",
+      party: "Reid",
+      date: date_of(reading.day),
+      stage: Metres.units(reading.stage_mm),
+      discharge: F64(reading.stage_mm + 150).pow(1.7) * F64(100 + reading.error) / 1e6,
+    },
+    is_selected: reading.is_selected,
+  })
+
+  expect_drawn(rows, resets.map(((from, millimetres)) => Shift {
+    from: date_of(from),
+    millimetres,
+  }))
+}
+
+test "a flow of any size leaves room for the other numbers, even at their widest" {
+  discharge = each(5e-324, 1e-300, 1e-40, 0.000_099_99, 999_999.999_9, 1e40, F64.max_value())
+  var rows = sample_gaugings().map(gauging => Row { gauging, is_selected: true })
+  extreme = Gauging { ..rows[0].gauging, site: "東京\n".repeat(50), stage: -1_000_000, discharge }
+  rows.push(Row { gauging: extreme, is_selected: false })
+  expect_drawn(rows, List.filled(10, Shift {
+    from: day("0000-01-01"),
+    millimetres: -1_000_000_000,
+  }))
+}
