@@ -14,7 +14,7 @@
 
 ## Other rules
 - The fit is least squares on the logarithm of the discharge, with every selected gauging weighted alike. The offset is a whole number of millimetres, from 1 mm to 100 m below the lowest selected stage.
-- There's no curve, and the screen says why, if the selected gaugings have fewer than three different stages, include one with no flow, don't rise with the stage, or fit best with the offset at the full 100 m.
+- There's no curve, and the screen says why, if the selected gaugings have fewer than three different stages, include one with no flow, are best fitted by a curve that's level or falls with the stage, or fit best with the offset at the full 100 m.
 - A deviation is (measured - curve) / curve, so a positive one means more water than the curve gives. A gauging at or below the offset shows "off curve".
 - The table shows each stage with its shifts applied, and their total beside it. Shifts add up, and may be entered in any order of dates.
 - A flow is shown to the litre, or to three figures if it's under a litre a second. One under 0.0001 m³/s, or of a million or more, has three figures and an exponent, as in 4.12e-5, so that every row's numbers fit in 80 columns.

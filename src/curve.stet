@@ -46,7 +46,7 @@ pub fn fit(points: [Point]) -> Fit {
   depth_mm = best_depth_mm(samples)
   depth = in_metres(depth_mm)
   line = best_line(samples, depth)
-  if line.slope <= 0.0 { return :no_curve(:not_rising) }
+  if not is_rising(line) { return :no_curve(:not_rising) }
   if depth_mm == max_depth_mm { return :no_curve(:unsettled_offset) }
 
   :fitted(Curve {
@@ -59,8 +59,13 @@ pub fn fit(points: [Point]) -> Fit {
 // A point measured from the lowest one, so that the datum's height can't affect the rounding.
 type Sample { rise: F64, ln_ratio: F64 }
 
-// `misfit` is the sum of the squares of the line's misses.
-type Line<T> { intercept: T, slope: T, misfit: T }
+// `misfit` is the sum of the squares of the line's misses, and `explained` is how much greater
+// that would be for a level line.
+type Line<T> { intercept: T, slope: T, misfit: T, explained: T }
+
+// Rounding can tilt a level line either way, so the slope has to explain more than rounding could.
+// This asks for a correlation of 1e-9, and n flows that only rise have at least 1 / n.
+fn is_rising(line: Line<F64>) -> Bool { line.slope > 0.0 and line.explained > 1e-18 * line.misfit }
 
 fn in_metres(millimetres: Int) -> F64 { F64(millimetres) / 1000.0 }
 
@@ -87,7 +92,7 @@ fn best_line<T: Elementary>(samples: [Sample], depth: T) -> Line<T> {
     misfit += (intercept + slope * xs[at] - T(sample.ln_ratio)).powi(2)
   }
 
-  Line { intercept, slope, misfit }
+  Line { intercept, slope, misfit, explained: slope * covariance }
 }
 
 fn improves_with_depth(samples: [Sample], depth_mm: Int) -> Bool {

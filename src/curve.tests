@@ -28,42 +28,153 @@ test "gaugings on a power curve give back that curve" (
   expect (curve.exponent - exponent).abs() < 1e-6 and (curve.ln_scale.exp() - 7.0).abs() < 1e-6
 }
 
-// The misfit of the best curve with this offset, by the textbook's formula.
-fn plain_misfit(points: [Point], offset_mm: Int) -> F64 {
-  pairs = points.map(point => (F64(point.stage.units - offset_mm).ln(), point.discharge.ln()))
+// The best curve for one offset. Its correlation is positive if it rises.
+type Trial { misfit: F64, correlation: F64 }
+
+// This uses the textbook's formulas.
+fn plain_trial(points: [Point], offset_mm: Int) -> Trial {
+  pairs = points.map(point => {
+    (F64(point.stage.units - offset_mm).ln(), point.discharge.ln() - points[0].discharge.ln())
+  })
+
   mean_x = pairs.sum(pair => pair.0) / F64(pairs.size)
   mean_y = pairs.sum(pair => pair.1) / F64(pairs.size)
   xx = pairs.sum(((x, _)) => (x - mean_x) * (x - mean_x))
   xy = pairs.sum(((x, y)) => (x - mean_x) * (y - mean_y))
   yy = pairs.sum(((_, y)) => (y - mean_y) * (y - mean_y))
-  yy - xy * xy / xx
+  Trial {
+    misfit: yy - xy * xy / xx,
+    correlation: if yy == 0.0 { 0.0 } else { xy / (xx * yy).sqrt() },
+  }
+}
+
+// Tries offsets from 1 mm to 100 m below the lowest stage, in that order, at most 0.2% apart.
+fn plain_trials(points: [Point]) -> List<Trial> {
+  lowest_mm = points.map(point => point.stage.units).min() else panic("there are points")
+  var trials = List<Trial>(), depth_mm = 1
+  while depth_mm < 100_000 {
+    trials.push(plain_trial(points, lowest_mm - depth_mm))
+    depth_mm += depth_mm / 500 + 1
+  }
+
+  trials + [plain_trial(points, lowest_mm - 100_000)]
+}
+
+// Whether the fit gives a curve or a reason, this checks it against the trials.
+fn expect_true_answer(points: [Point]) {
+  answer = fit_of(points)
+  if points.any(point => point.discharge == 0.0) {
+    expect answer == :no_curve(:zero_flow)
+    return
+  }
+
+  var stages = points.map(point => point.stage).sorted()
+  stages.dedup()
+  if stages.size < 3 {
+    expect answer == :no_curve(:too_few_stages)
+    return
+  }
+
+  trials = plain_trials(points)
+  least = trials.map(trial => trial.misfit).min() else panic("there are trials")
+  match answer {
+    :fitted(curve) => {
+      expect misfit_of(curve, points) <= least + 1e-6
+      expect plain_trial(points, curve.offset.units).correlation > 1e-10
+    }
+    :no_curve(:not_rising) => {
+      expect trials.any(trial => trial.correlation < 1e-8 and trial.misfit <= least + 1e-6)
+    }
+    :no_curve(:unsettled_offset) => {
+      deepest = trials[trials.size - 1]
+      expect deepest.correlation > 1e-10 and deepest.misfit <= least + 1e-6
+    }
+    :no_curve(other) => panic("{other} isn't true of these gaugings")
+  }
+}
+
+fn misfit_of(curve: Curve, points: [Point]) -> F64 {
+  points.sum(point => {
+    percent = curve.deviation(point) else panic("a fitted gauging is above the offset")
+    (percent / 100.0).log1p().powi(2)
+  })
 }
 
 type StageMm = Int where 0 <= it <= 4000
 type ErrorPercent = Int where -30 <= it <= 30
+type GaugingCount = Int where 6 <= it <= 40
 
-fn expect_best_offset(readings: [(StageMm, ErrorPercent)]) {
-  points = points_of(readings.map(((mm, error)) => (mm, F64(mm + 150).pow(1.7) * F64(100 + error))))
-  :fitted(curve) = fit_of(points) else return
-  misfit = points.sum(point => {
-    percent = curve.deviation(point) else panic("a fitted gauging is above the offset")
-    (percent / 100.0).log1p().powi(2)
-  })
-
-  lowest_mm = readings.map(reading => reading.0).min() else panic("there are readings")
-  var depth_mm = 1
-  while depth_mm <= 100_000 {
-    expect misfit <= plain_misfit(points, lowest_mm - depth_mm) + 1e-6
-    depth_mm += depth_mm / 50 + 1
-  }
+fn scattered(readings: [(StageMm, ErrorPercent)]) -> List<Point> {
+  points_of(readings.map(((mm, error)) => (mm, F64(mm + 150).pow(1.7) * F64(100 + error))))
 }
 
 test "no other offset fits scattered gaugings better" (readings: [(StageMm, ErrorPercent); 5]) {
-  expect_best_offset(readings)
+  expect_true_answer(scattered(readings))
 }
 
 test "no other offset fits better when the stages are a millimetre apart" {
-  expect_best_offset([(151, 1), (151, 1), (149, -30), (150, -16), (150, -15)])
+  expect_true_answer(scattered([(151, 1), (151, 1), (149, -30), (150, -16), (150, -15)]))
+}
+
+test "many scattered gaugings get the best curve, or a true reason" (
+  readings: [(StageMm, ErrorPercent); 40],
+  count: GaugingCount,
+) {
+  expect_true_answer(scattered(readings[..count]))
+}
+
+// With so few values, there are ties, dry gaugings and level flows.
+type FewStages = Int where 0 <= it <= 5
+type FewFlows = Int where 0 <= it <= 9
+type FewCount = Int where 3 <= it <= 10
+
+test "gaugings that follow no curve get the best one, or a true reason" (
+  readings: [(FewStages, FewFlows); 10],
+  count: FewCount,
+  step_mm: StepMm,
+  may_be_dry: Bool,
+) {
+  least_flow = if may_be_dry { 0 } else { 1 }
+  pairs = readings[..count].map(((steps, flow)) => (steps * step_mm, F64(least_flow + flow)))
+  expect_true_answer(points_of(pairs))
+}
+
+test "a record that covers the river's range always gets a curve" (errors: [ErrorPercent; 21]) {
+  readings = List.filled_by(21, at => (StageMm(200 * at), errors[at]))
+  expect fit_of(scattered(readings)) is :fitted(_)
+}
+
+type GrowthPpm = Int where 1 <= it <= 2_000_000
+
+test "flows that only rise are never said not to, and those that only fall always are" (
+  steps: [(StepMm, GrowthPpm); 10],
+  count: FewCount,
+) {
+  var pairs = List<(Int, F64)>(), stage_mm = 0, flow = 1.0
+  for (step_mm, growth) in steps[..count] {
+    stage_mm += step_mm
+    flow *= 1.0 + F64(growth) / 1e6
+    pairs.push((stage_mm, flow))
+  }
+
+  expect fit_of(points_of(pairs)) is :fitted(_) | :no_curve(:unsettled_offset)
+  expect fit_of(points_of(pairs.map(((mm, rising)) => (-mm, rising)))) == :no_curve(:not_rising)
+}
+
+test "the same flows at every stage don't rise, however the sums are rounded" {
+  top_mm = each(300..330)
+  points = points_of([
+    (100, 1.1),
+    (100, 2.3),
+    (100, 0.7),
+    (200, 0.7),
+    (200, 1.1),
+    (200, 2.3),
+    (top_mm, 2.3),
+    (top_mm, 1.1),
+    (top_mm, 0.7),
+  ])
+  expect fit_of(points) == :no_curve(:not_rising)
 }
 
 test "gaugings that no rating curve suits get the reason, and no curve" {
