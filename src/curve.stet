@@ -25,6 +25,8 @@ pub type Obstacle = too_few_gaugings | too_few_stages | zero_flow | not_rising |
 // Returns the percentage by which the measured flow is above the curve's, or none if the curve has
 // no flow at that stage.
 pub fn Curve.deviation(self, point: Point) -> F64? {
+  claim (result is none) == (point.stage <= @offset)
+
   if point.stage <= @offset { return none }
   ln_flow = @ln_scale + @exponent * F64(point.stage - @offset).ln()
   100.0 * (point.discharge.ln() - ln_flow).expm1()
@@ -32,10 +34,26 @@ pub fn Curve.deviation(self, point: Point) -> F64? {
 
 pub fn fit(points: [Point]) -> Fit {
   proved require points.size >= min_gaugings
+  claim result is not :no_curve(:too_few_gaugings)
+  claim (result is :no_curve(:zero_flow)) == points.any(point => point.discharge == 0.0)
+  claim if result is :no_curve(:too_few_stages) { not has_three_stages(points) }
+  claim if result is :fitted(_) { has_three_stages(points) }
+
+  // A curve rises, and none of the gaugings that it was fitted to is off it.
+  claim if result is :fitted(curve) {
+    curve.exponent > 0.0 and every point in points { curve.offset < point.stage }
+  }
 
   if points.any(point => point.discharge == 0.0) { return :no_curve(:zero_flow) }
   stages = Set.of(points.map(point => point.stage.units))
   if stages.size < min_gaugings { return :no_curve(:too_few_stages) }
+  spec keys = stages.keys()
+  prove every at in 0..3 {
+    any point in points { point.stage.units == keys[at] }
+  }
+
+  prove keys[0] != keys[1] and keys[0] != keys[2] and keys[1] != keys[2]
+  prove has_three_stages(points)
 
   lowest = points.min_by(point => point.stage) else panic("there are points")
   samples = points.map(point => Sample {
@@ -54,6 +72,14 @@ pub fn fit(points: [Point]) -> Fit {
     offset: lowest.stage - Metres.units(depth_mm),
     exponent: line.slope,
   })
+}
+
+spec fn has_three_stages(points: [Point]) -> Bool {
+  any a in points {
+    any b in points {
+      any c in points { a.stage < b.stage < c.stage }
+    }
+  }
 }
 
 // A point measured from the lowest one, so that the datum's height can't affect the rounding.
@@ -103,9 +129,13 @@ fn improves_with_depth(samples: [Sample], depth_mm: Int) -> Bool {
 // floor of each valley that it crosses, and picks the lowest. It needs no first guess, so a curve
 // never depends on the one before it.
 fn best_depth_mm(samples: [Sample]) -> Int {
+  claim 1 <= result <= max_depth_mm
+
   var candidates: List<Int> = [1, max_depth_mm]
   var shallow = 1, was_improving = improves_with_depth(samples, 1)
   while shallow < max_depth_mm {
+    invariant shallow >= 1 and every depth_mm in candidates { 1 <= depth_mm <= max_depth_mm }
+
     deep = min(shallow + shallow / 4 + 1, max_depth_mm)
     is_improving = improves_with_depth(samples, deep)
     if was_improving and not is_improving {
@@ -121,6 +151,8 @@ fn best_depth_mm(samples: [Sample]) -> Int {
 
 // Returns the two whole millimetres between which the misfit stops falling.
 fn valley_floor(samples: [Sample], from_mm: Int, to_mm: Int) -> [Int; 2] {
+  claim if from_mm <= to_mm { from_mm <= result[0] <= result[1] <= to_mm }
+
   var shallow = from_mm, deep = to_mm
   while deep - shallow > 1 {
     middle = (shallow + deep) / 2
