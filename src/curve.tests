@@ -28,6 +28,16 @@ test "gaugings on a power curve give back that curve" (
   expect (curve.exponent - exponent).abs() < 1e-6 and (curve.ln_scale.exp() - 7.0).abs() < 1e-6
 }
 
+test "the offset may be anywhere short of 100 m below the lowest stage" {
+  depth_mm = each(1, 60_000, 99_999, 100_000, 150_000)
+  answer = fit_of(points_of([0, 20_000, 50_000].map(mm => (mm, F64(mm + depth_mm).powi(2)))))
+  if depth_mm < 100_000 {
+    expect answer is :fitted(curve) and curve.offset.units == -depth_mm
+  } else {
+    expect answer == :no_curve(:unsettled_offset)
+  }
+}
+
 // The best curve for one offset. Its correlation is positive if it rises.
 type Trial { misfit: F64, correlation: F64 }
 
@@ -114,6 +124,10 @@ test "no other offset fits scattered gaugings better" (readings: [(StageMm, Erro
 
 test "no other offset fits better when the stages are a millimetre apart" {
   expect_true_answer(scattered([(151, 1), (151, 1), (149, -30), (150, -16), (150, -15)]))
+}
+
+test "the best offset is found when a worse one is best in its own neighbourhood" {
+  expect_true_answer(scattered([(1879, 0), (1903, 4), (2, 2), (0, 0), (0, 0)]))
 }
 
 test "many scattered gaugings get the best curve, or a true reason" (
