@@ -24,6 +24,8 @@ ChangedElsewhere is Shown {
 
 // Returns the rating that the saved choices give. With no file, nothing is selected yet.
 pub fn open(path: Path, take gaugings: List<Gauging>) -> (ChoicesFile, Rating) {
+  claim if succeeds { identical(result.1.gaugings.value, old gaugings) }
+
   contents = read_if_present(path)
   saved = if contents is some(bytes) {
     Choices.from_json(bytes)

@@ -99,6 +99,19 @@ test "a save that failed is tried again without being asked" {
   expect saved_rating().selected_count() == 3
 }
 
+test "a shift is saved, even if nothing else has changed" {
+  run_as_written()
+  Stdin.after(1s, "{shift_all}{ctrl_q}")
+  expect main() == 0 and saved_rating().stage(0) == 0.75
+}
+
+test "the gaugings are left alone, even if they're named as the choices file too" {
+  run_as_written()
+  Env.arguments = ["river.csv", "river.csv"]
+  Stdin.after(1s, "{select_2024}{ctrl_q}")
+  expect main() == 1 and Fs.files["river.csv"] == sample_csv
+}
+
 test "a file that doesn't hold choices is refused and left alone" {
   run_as_written()
   Fs.files["choices.json"] = copy sample_csv.bytes
