@@ -50,6 +50,8 @@ fn autosave(path: Path, edit state: State) {
   if not state.file.is_behind(state.app.rating) {
     state.app.save_error = none
   } else if ui.every("save", save_interval) {
+    // The branch above would only clear this after the screen has been drawn.
+    state.app.save_error = none
     state.file.save(path, state.app.rating) catch e { state.app.save_error = "{e}" }
   }
 }

@@ -1,7 +1,7 @@
 // These tests run the program as processes that share a simulated disk.
 import extra/tui
 import server/scenarios {
-  HostProcess, becomes_true, power_loss, read_file, start_command, wait, write_file,
+  HostProcess, becomes_true, power_loss, read_file, set_disk_fault, start_command, wait, write_file,
 }
 import ./helpers { sample_csv }
 import ./main
@@ -54,5 +54,32 @@ test "a power cut at any moment leaves the earlier choices or the later ones" wi
     next = start_picker()
     expect shows(next, "1 of 5") or shows(next, "2 of 5")
     expect read_file("river.csv") == sample_csv
+  })
+}
+
+test "the warning of a failed save goes once a save has worked" with scenarios {
+  scenarios.run(main.main, autostart: false, () => {
+    write_file("river.csv", sample_csv)
+    picker = start_picker()
+    expect shows(picker, "0 of 5")
+    set_disk_fault(:full)
+    picker.type_text("\r")
+    expect shows(picker, "Not saved")
+    set_disk_fault(:ok)
+    wait(1s)
+    expect shows(picker, "1 of 5") and not shows(picker, "Not saved")
+  })
+}
+
+test "the warning of a failed save goes if the change is taken back" with scenarios {
+  scenarios.run(main.main, autostart: false, () => {
+    write_file("river.csv", sample_csv)
+    picker = start_picker()
+    expect shows(picker, "0 of 5")
+    write_file("choices.json", "another program's")
+    picker.type_text("\r")
+    expect shows(picker, "Not saved")
+    picker.type_text("\r")
+    expect shows(picker, "0 of 5") and not shows(picker, "Not saved")
   })
 }
