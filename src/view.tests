@@ -30,6 +30,13 @@ test "a row shows a gauging, and the arrows move through them" {
   expect highlighted_after([down]) == "[ ] 2024-05-20 Cableway Okafor 1.200 10.000 -"
 }
 
+test "the headings are in the order of a row's values" {
+  expect screen_after([])
+    .lines()
+    .map(squeezed)
+    .has("Fit Date Site Party Stage m Shift Flow m³/s Deviation")
+}
+
 test "the help says how to toggle" { expect screen_after([]).contains("enter toggle") }
 
 test "three gaugings bring the curve, and every gauging's deviation" {
@@ -48,6 +55,21 @@ test "three gaugings bring the curve, and every gauging's deviation" {
 test "going back to two gaugings removes the curve and its deviations" {
   screen = screen_after([select_first_three, up, enter])
   expect screen.contains("No curve: select at least three gaugings") and not screen.contains("%")
+}
+
+test "with no curve, the screen gives the reason and no deviations" {
+  (readings, reason) = each(
+    (["0.1,1", "0.1,2", "0.3,4"], "select gaugings at three different stages"),
+    (["0.1,0", "0.2,1", "0.3,4"], "take out the gaugings that have no flow"),
+    (["0.1,9", "0.2,4", "0.3,1"], "the selected flows don't rise with the stage"),
+    (["0.1,1", "0.2,2", "0.3,5"], "these gaugings don't settle the offset"),
+  )
+  rows = readings.map(reading => "Weir,Reid,2025-01-01,{reading}").join("\n")
+  var app = App.new(Rating.new(gauging.from_csv("site,party,date,stage,discharge\n{rows}")))
+  var session = ui.Session.new((80, 24))
+  session.send_keys(ctrl_t)
+  screen = render(edit session, edit app).text()
+  expect screen.contains("No curve: {reason}") and not screen.contains("%")
 }
 
 test "Enter twice leaves the screen as it was" {
@@ -101,6 +123,13 @@ test "Delete takes back the highlighted shift, but only from their list" {
   expect screen_after([first, ctrl_d, delete, escape]) == screen_after([first])
 }
 
+test "Delete takes back the highlighted shift when their list has scrolled" {
+  shifts = List.filled_by(8, at => shift_keys("2025-01-01", "{1 << at}")).join("")
+  reach_seventh = "{ctrl_d}{tab}{tab}{down.repeat(6)}"
+  expect highlighted_after([shifts, reach_seventh]).contains("+64 mm from 2025-01-01")
+  expect rows_of(frame_after([shifts, reach_seventh, delete]))[4].contains(" 0.591 +191mm ")
+}
+
 test "typing narrows the table, and Enter toggles the gauging that was found" {
   expect rows_of(frame_after(["cable 2025{enter}"]))
     == ["[x] 2025-02-10 Cableway Müller 1.700 22.500 -"]
@@ -124,6 +153,8 @@ test "a new search highlights its best match" {
 test "the characters that matched are underlined" {
   runs = frame_after(["mül 02-1"]).runs().flat_map(row => row)
   expect runs.filter(run => run.style.underline).map(run => run.text).join(" ") == "02-1 Mül"
+  site_runs = frame_after(["cbw 2025"]).runs().flat_map(row => row)
+  expect site_runs.filter(run => run.style.underline).map(run => run.text).join(" ") == "2025 C b w"
 }
 
 test "Ctrl-T toggles just the gaugings that were found, and a second one takes that back" {

@@ -6,6 +6,17 @@ test "an equation has the offset's sign, and five figures of a small scale" {
   expect scale(-1000.0) == "5.0760e-435"
 }
 
+type Log10Thousandths = Int where -9000 <= it <= 9000
+
+test "a scale of any size is right to five figures" (thousandths: Log10Thousandths) {
+  value = F64(10).pow(F64(thousandths) / 1000.0)
+  expect scale(value.ln()).to_float() is some(shown) and (shown / value - 1.0).abs() <= 0.000_05
+}
+
+test "a deviation is written out up to 9999%" {
+  expect [9999.0, 9999.1].map(deviation).join(" ") == "+9999.0% >+9999%"
+}
+
 test "a deviation has a sign unless it rounds to zero" {
   expect [12.34, -100.0, -0.04, 0.04, F64.infinity()].map(deviation).join(" ")
     == "+12.3% -100.0% 0.0% 0.0% >+9999%"
