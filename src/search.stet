@@ -21,8 +21,18 @@ fn Fragment.new(word: Str) -> Fragment {
 // Returns the indexes of the gaugings that match every fragment, with the best first. Ties keep
 // their order.
 pub fn Query.find(self, gaugings: [Gauging]) -> List<Size> {
+  claim every index in result { index < gaugings.size }
+  claim every index, gauging in gaugings { result.has(index) == (@score(gauging) is not none) }
+
   var scored = List<(Size, Int)>()
   for index, gauging in gaugings {
+    invariant every entry in scored { entry.0 < index and @score(gaugings[entry.0]) is not none }
+    invariant every at in 0..index {
+      if @score(gaugings[at]) is not none {
+        any entry in scored { entry.0 == at }
+      }
+    }
+
     if @score(gauging) is some(score) { scored.push((index, score)) }
   }
 

@@ -25,6 +25,58 @@ test "every fragment has to match, in any order, and each within one field" {
 
 test "the best match comes first" { expect found("for") == [4, 1, 2] }
 
+test "every fragment counts toward the best match, whichever is typed last" {
+  expect found(each("for 202", "202 for")) == [4, 1, 2]
+}
+
+test "digits are found in a site or a party too" {
+  first = sample_gaugings()[0]
+  gaugings = [Gauging { ..first, site: "Weir 37" }, first, Gauging { ..first, party: "Crew 37" }]
+  expect Query.new("37").find(gaugings) == [0, 2]
+}
+
+// With so few characters, words often match.
+table Symbol | written: Str | plain: Char {
+  small_a    | "a"          | 'a'
+  capital_a  | "A"          | 'a'
+  accented_a | "Ä"          | 'a'
+  small_b    | "b"          | 'b'
+  two        | "2"          | '2'
+  five       | "5"          | '5'
+  hyphen     | "-"          | '-'
+}
+
+type Word = List<Symbol> where 1 <= it.size <= 3
+type Name = [Symbol; 5]
+
+fn written(symbols: [Symbol]) -> Text { symbols.map(symbol => symbol.written).join("") }
+fn plain(symbols: [Symbol]) -> Text { symbols.map(symbol => "{symbol.plain}").join("") }
+
+fn plainly_matches(word: Str, field: Str) -> Bool {
+  if not word.has('a') and not word.has('b') { return field.contains(word) }
+  var matched = 0
+  for byte in field.bytes {
+    if word.get(matched) == byte { matched += 1 }
+  }
+
+  matched == word.size
+}
+
+test "a search finds just the gaugings in which each word matches a field" (
+  names: [(Name, Name); 6],
+  words: [Word; 2],
+) {
+  first = sample_gaugings()[0]
+  gaugings =
+    names.map(((site, party)) => Gauging { ..first, site: written(site), party: written(party) })
+  indexes = Query.new(words.map(word => written(word)).join(" ")).find(gaugings)
+  for index, (site, party) in names {
+    fields = [plain(site), plain(party), "{first.date}"]
+    expect indexes.has(index)
+      == words.all(word => fields.any(field => plainly_matches(plain(word), field)))
+  }
+}
+
 test "the characters that matched are known" {
   expect Query.new("mb 05").match_offsets("Mill Bridge") == [0, 5]
   expect Query.new("mb 05").match_offsets("2024-05-20") == [5, 6]
