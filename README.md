@@ -25,10 +25,22 @@ The second file keeps your selection and datum shifts. It's made at your first c
 In the demo, Ctrl-T selects everything, and the deviations are wild, because the staff was reset in March 2025. Press Ctrl-D, and enter `2025-03-01` and `60`. One bad gauging now stands out: type `2024-01` and press Enter to take it out.
 
 ## What's proved
-- Adding a datum shift moves each stage on or after its date by exactly its millimetres, and no earlier stage. Removing one takes back exactly that.
-- No fit runs with fewer than three selected gaugings, and there's then no curve.
-- A toggle changes the selection of that gauging and no other. Toggling it twice restores the selection and the curve.
-- The curve is always the one fitted to just the selected gaugings, at their current stages. A gauging's deviation is worked out from that curve and its current stage.
+These hold for every input, in any call that returns.
+- **Stages.** A gauging's stage is the recorded one, plus the millimetres of every shift from its date or before. So adding a shift moves each stage on or after its date by exactly its millimetres, and no earlier stage. Removing one takes back exactly that.
+- **Three gaugings.** No fit runs with fewer than three selected gaugings, and there's then no curve.
+- **Toggles.** A toggle changes the selection of that gauging and no other. Toggling it twice restores the selection and the curve.
+- **The curve** is always the one fitted to just the selected gaugings, at their current stages. A gauging's deviation is worked out from that curve and its current stage. Any curve rises, and its offset is below every selected stage. The fit complains of no flow just when a selected gauging has none, and of too few stages only when there are fewer than three different ones. That it's the best curve, and that the other two reasons for no curve are true, is only tested.
+- **Actions.** Toggling the row at the cursor, or all that were found, changes just those gaugings. A search changes no selection, shift or curve. The datum form adds the shift that was typed or changes nothing, and removes only the shift at its cursor. That each key runs its action, that the cursor is on the highlighted row, and that a valid shift is accepted, are only tested.
+- **Searches** list just the gaugings that match. What counts as a match, and their order, are only tested.
+- **Saved choices.** What's to be saved is exactly the shifts, the selected gaugings and any missing ones that are passed in. A restored rating has exactly the gaugings and the shifts that it was given, and only saved gaugings are selected. Each saved gauging is selected again, or is reported missing if no row is left for it. Telling gaugings apart by their five values, and carrying the missing ones to the next save, are only tested.
+
+Writing out a flow or a deviation is also proved never to panic. That the digits are right is only tested.
 
 ## What's only tested
-The arithmetic of the fit and of a deviation, the search, reading and saving the files, and the screen and keys, including that each row shows the right gauging's numbers. The built program is tested on 100,000 gaugings. That it can write no file but the second is enforced at run time.
+- **The fit's arithmetic.** On up to 40 generated gaugings, a curve or a reason for none is compared with a plain scan of the offsets.
+- **The screen and keys.** Generated files and shifts are drawn at 80 columns, and each row's stage, shift, flow and deviation are read back. Generated keys move through a table that scrolls, beside a model.
+- **The files.** That covers reading the CSV and the JSON, when a save is made, and never overwriting another program's choices, with full disks, power cuts and two pickers at once.
+- **The built program,** on 100,000 gaugings.
+
+## What's checked at run time
+The program can write no file but the second. Every stage, discharge and shift that's read or typed is checked against its range.
