@@ -69,6 +69,10 @@ pub fn App.toggle_found(edit self) {
 }
 
 fn DatumForm.shift(self) -> Shift {
+  claim succeeds
+    == (time.Date.read(@date.trim()) is not none
+      and @millimetres.trim().to_int() is some(typed)
+      and -1_000_000_000 <= typed <= 1_000_000_000)
   claim if succeeds {
     time.Date.read(@date.trim()) == result.from
       and @millimetres.trim().to_int() == result.millimetres
