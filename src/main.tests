@@ -127,3 +127,14 @@ test "the screen says if a selected gauging has gone from the CSV file" {
   Stdin.after(1s, ctrl_q)
   expect main() == 0 and Stdout.out.contains("1 gauging selected earlier")
 }
+
+test "a gauging that's taken out stays out, after its duplicate was deleted from the CSV file" {
+  run_as_written()
+  Fs.files["river.csv"] = "{sample_csv}\nFord,Reid,2025-06-01,0.400,0.44".into_bytes()
+  Stdin.after(1s, "\x14{ctrl_q}")
+  expect main() == 0
+  Fs.files["river.csv"] = copy sample_csv.bytes
+  Stdin.after(1s, "ford\r{ctrl_q}")
+  expect main() == 0
+  expect saved_rating().selected == [true, true, true, true, false]
+}
