@@ -27,6 +27,15 @@ pub fn Choices.of(rating: Rating, missing: [Gauging]) -> Choices {
     }
   }
 
+  // Nothing else that's saved could select a row that was left out.
+  claim every at, gauging in rating.gaugings.value {
+    if not rating.selected[at] {
+      every saved in result.selected[rating.selected_count()..] {
+        identity(saved) != identity(gauging)
+      }
+    }
+  }
+
   var selected = List<Gauging>()
   for index, gauging in rating.gaugings.value {
     if rating.selected[index] { selected.push(gauging) }

@@ -59,6 +59,34 @@ test "the file is behind just when the next session would start differently" (st
   }
 }
 
+// A session has a CSV file of its own, with any number of copies of each of two gaugings.
+type Session { copies: [Copies; 2], toggled: [Bool; 6] }
+type Copies = Int where 0 <= it <= 3
+
+fn selected_copies(rating: Rating, gauging: Gauging) -> Int {
+  Choices.of(rating, []).selected.count(other => other == gauging)
+}
+
+test "whatever rows the CSV file has had, reopening it gives the selection that was saved" (
+  sessions: [Session; 4],
+) {
+  run_as_written()
+  kinds = sample_gaugings()
+  for session in sessions {
+    rows = List.filled(session.copies[0], kinds[0]) + List.filled(session.copies[1], kinds[1])
+    var (file, rating) = open("choices.json", rows)
+    for index in 0..rows.size {
+      if session.toggled[index] { rating.toggle(index) }
+    }
+
+    file.save("choices.json", rating)
+    reopened = open("choices.json", rows).1
+    for kind in kinds {
+      expect selected_copies(reopened, kind) == selected_copies(rating, kind)
+    }
+  }
+}
+
 test "a session on the wrong CSV file loses nothing, even if it saves" {
   run_as_written()
   var (file, rating) = open("choices.json", sample_gaugings())
