@@ -22,5 +22,5 @@
 - Rows are in date order, or best match first during a search. Every typed word has to match within one field. A word of digits and hyphens has to appear as typed, and any other matches its letters in order, whatever their case and accents.
 - The CSV file is UTF-8 with commas. Its columns may be in any order and case, and others are ignored. Dates are YYYY-MM-DD. A file with a bad row, or with no rows, is refused whole.
 - A discharge can't be negative. A recorded stage or a shift beyond ±1,000 km is refused, so that sums stay exact.
-- A saved selection knows a gauging by all five of its values. One that's since been edited or removed is left out of the fit, with a warning. It stays in the choices file until it's deleted there by hand, so opening the wrong CSV file loses nothing.
+- A saved selection knows a gauging by all five of its values. One that's since been edited or removed is left out of the fit, with a warning. It stays in the choices file until it's deleted there by hand, so opening the wrong CSV file loses nothing. The exception is a removed duplicate, which is forgotten if a row just like it is taken out of the fit.
 - A choices file that can't be read, or that another program has changed since it was read, is never overwritten. A failed save is shown and tried again. If it still fails at the end, the choices are printed, and the exit code is 1.

@@ -15,10 +15,13 @@ pub Choices is Json { is_saved = true }
 pub data Restored { rating: Rating, missing: List<Gauging> }
 
 // The missing gaugings stay selected, so that opening the wrong CSV file can't erase a selection.
+// But one that's the duplicate of an unselected row would select that row in the next session.
 pub fn Choices.of(rating: Rating, missing: [Gauging]) -> Choices {
   claim result.datum_shifts == rating.shifts
-  claim result.selected.size == rating.selected_count() + missing.size
-  claim identical(result.selected[rating.selected_count()..], missing)
+  claim identical(
+    result.selected[rating.selected_count()..],
+    missing.filter(lost => not has_unselected_row(rating, lost)),
+  )
 
   // Each selected gauging is there once, which leaves room for no other.
   claim every at, gauging in rating.gaugings.value {
@@ -36,13 +39,29 @@ pub fn Choices.of(rating: Rating, missing: [Gauging]) -> Choices {
     }
   }
 
-  var selected = List<Gauging>()
+  var selected = List<Gauging>(), left_out = Set<Identity>()
   for index, gauging in rating.gaugings.value {
-    if rating.selected[index] { selected.push(gauging) }
+    invariant every key: Identity {
+      left_out.has(key) == any at in 0..index {
+        not rating.selected[at] and identity(rating.gaugings[at]) == key
+      }
+    }
+
+    if rating.selected[index] { selected.push(gauging) } else { left_out.add(identity(gauging)) }
   }
 
-  selected.extend(missing)
+  prove every lost in missing {
+    left_out.has(identity(lost)) == has_unselected_row(rating, lost)
+  }
+
+  selected.extend(missing.filter(lost => not left_out.has(identity(lost))))
   Choices { selected, datum_shifts: rating.shifts }
+}
+
+spec fn has_unselected_row(rating: Rating, gauging: Gauging) -> Bool {
+  any at, row in rating.gaugings.value {
+    rating.selected.get(at) == false and identity(row) == identity(gauging)
+  }
 }
 
 pub fn Choices.restore(self, take gaugings: List<Gauging>) -> Restored {
