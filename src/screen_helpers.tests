@@ -13,6 +13,7 @@ pub const tab = "\t"
 pub const escape = "\x1b"
 pub const delete = "\x1b[3~"
 pub const ctrl_d = "\x04"
+pub const ctrl_q = "\x11"
 pub const ctrl_t = "\x14"
 pub const ctrl_u = "\x15"
 

@@ -4,8 +4,8 @@ import ./curve
 import ./gauging { Metres }
 import ./helpers { sample_gaugings }
 import ./screen_helpers {
-  ctrl_d, ctrl_t, ctrl_u, delete, down, enter, escape, render, rows_of, shift_keys, squeezed, tab,
-  up,
+  ctrl_d, ctrl_q, ctrl_t, ctrl_u, delete, down, enter, escape, render, rows_of, shift_keys,
+  squeezed, tab, up,
 }
 
 const select_first_three = "{enter}{down}{enter}{down}{enter}"
@@ -128,6 +128,18 @@ test "Delete takes back the highlighted shift when their list has scrolled" {
   reach_seventh = "{ctrl_d}{tab}{tab}{down.repeat(6)}"
   expect highlighted_after([shifts, reach_seventh]).contains("+64 mm from 2025-01-01")
   expect rows_of(frame_after([shifts, reach_seventh, delete]))[4].contains(" 0.591 +191mm ")
+}
+
+fn quits_at_ctrl_q(edit session: ui.Session, edit app: App) -> Bool {
+  session.send_keys(ctrl_q)
+  _ = render(edit session, edit app)
+  session.has_quit()
+}
+
+test "Ctrl-Q quits from the datum dialog, without the shift that was being typed" {
+  var app = App.new(Rating.new(sample_gaugings())), session = ui.Session.new((80, 24))
+  session.send_keys("{ctrl_d}2025-01-01{enter}30")
+  expect quits_at_ctrl_q(edit session, edit app) and app.rating.shifts.is_empty()
 }
 
 test "typing narrows the table, and Enter toggles the gauging that was found" {
