@@ -142,6 +142,19 @@ test "Ctrl-Q quits from the datum dialog, without the shift that was being typed
   expect quits_at_ctrl_q(edit session, edit app) and app.rating.shifts.is_empty()
 }
 
+// This takes its keys from the view, so it also reaches any screen that's added later.
+test "Ctrl-Q quits from wherever any two other keys or clicks lead" {
+  var app = App.new(Rating.new(sample_gaugings())), session = ui.Session.new((80, 24))
+  session.send_keys(shift_keys("2025-01-01", "30"))
+  for _ in 0..2 {
+    _ = render(edit session, edit app)
+    events = session.active_events().filter(event => event is not :key(:char('q'), :ctrl))
+    session.send_event(events[each(0..events.size)])
+  }
+
+  expect quits_at_ctrl_q(edit session, edit app)
+}
+
 test "typing narrows the table, and Enter toggles the gauging that was found" {
   expect rows_of(frame_after(["cable 2025{enter}"]))
     == ["[x] 2025-02-10 Cableway Müller 1.700 22.500 -"]
