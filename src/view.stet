@@ -29,8 +29,17 @@ pub fn show(edit app: App) {
   if ui.is_pressed(:char('t'), mods: :ctrl) { app.toggle_found() }
   if ui.is_pressed(:escape) { app.search("") }
   if ui.is_pressed(:char('d'), mods: :ctrl) { app.datum_form = DatumForm {} }
-  if ui.is_pressed(:char('q'), mods: :ctrl) { ui.quit() }
+  quit_key()
   datum_dialog.show(edit app)
+}
+
+// An ordinary shortcut wouldn't work while a dialog is open.
+fn quit_key() {
+  ui.intercept_keys(event => {
+    if event is not :key(:char('q'), :ctrl) { return false }
+    ui.quit()
+    true
+  })
 }
 
 // The library's help would leave out Enter, because the search line takes that key.

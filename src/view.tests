@@ -148,11 +148,12 @@ test "Ctrl-Q quits from wherever any two other keys or clicks lead" {
   session.send_keys(shift_keys("2025-01-01", "30"))
   for _ in 0..2 {
     _ = render(edit session, edit app)
-    events = session.active_events().filter(event => event is not :key(:char('q'), :ctrl))
+    events = session.active_events()
     session.send_event(events[each(0..events.size)])
   }
 
-  expect quits_at_ctrl_q(edit session, edit app)
+  _ = render(edit session, edit app)
+  expect not session.has_quit() and quits_at_ctrl_q(edit session, edit app)
 }
 
 test "typing narrows the table, and Enter toggles the gauging that was found" {
