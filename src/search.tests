@@ -23,6 +23,11 @@ test "every fragment has to match, in any order, and each within one field" {
   expect found(each("ford okafor", "fordreid")).is_empty()
 }
 
+test "any kind of space separates fragments" {
+  space = each("\u{a0}", "\u{202f}", "\u{3000}")
+  expect found("mill{space}2024-11{space}") == [2]
+}
+
 test "the best match comes first" { expect found("for") == [4, 1, 2] }
 
 test "every fragment counts toward the best match, whichever is typed last" {
