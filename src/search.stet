@@ -10,7 +10,7 @@ type Fragment = letters(fuzzy.Query) | digits(Text)
 
 pub fn Query.new(typed: Str) -> Query {
   // A capital would make a fuzzy query heed case.
-  Query { fragments: unicode.lower(typed).words().map(word => Fragment.new(word)) }
+  Query { fragments: unicode.words(unicode.lower(typed)).map(word => Fragment.new(word)) }
 }
 
 fn Fragment.new(word: Str) -> Fragment {
