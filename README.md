@@ -29,9 +29,9 @@ These hold for every input, in any call that returns.
 - **Stages.** A gauging's stage is the recorded one, plus the millimetres of every shift from its date or before. So adding a shift moves each stage on or after its date by exactly its millimetres, and no earlier stage. Removing one takes back exactly that.
 - **Three gaugings.** No fit runs with fewer than three selected gaugings, and there's then no curve.
 - **Toggles.** A toggle changes the selection of that gauging and no other. Toggling it twice restores the selection and the curve.
-- **The curve** is always the one fitted to just the selected gaugings, at their current stages. A gauging's deviation is worked out from that curve and its current stage. Any curve rises, and its offset is below every selected stage. The fit complains of no flow just when a selected gauging has none, and of too few stages only when there are fewer than three different ones. That it's the best curve, and that the other two reasons for no curve are true, is only tested.
+- **The curve** is always the one fitted to just the selected gaugings, at their current stages. A gauging's deviation is worked out from that curve and its current stage, by a formula that's only tested. Any curve rises, and its offset is below every selected stage. The fit complains of no flow just when a selected gauging has none, and of too few stages only when there are fewer than three different ones. That it's the best curve, and that the other two reasons for no curve are true, is only tested.
 - **Actions.** Toggling the row at the cursor, or all that were found, changes just those gaugings. A search changes no selection, shift or curve. The datum form adds the shift that was typed if its date and millimetres are valid, and otherwise changes nothing in the rating. It removes only the shift at its cursor. That each key runs its action, and that the cursor is on the highlighted row, are only tested.
-- **Searches** list just the gaugings that match. What counts as a match, and their order, are only tested.
+- **Searches** list just the gaugings that match what's typed, and no other action changes that list. What counts as a match, their order, and that none is listed twice, are only tested.
 - **Saved choices.** What's to be saved is exactly the shifts, the selected gaugings and any missing ones that are passed in, apart from those that are just like a row that's left out. A restored rating has exactly the gaugings and the shifts that it was given, and only saved gaugings are selected. Each saved gauging is selected again, or is reported missing if no row is left for it. Telling gaugings apart by their five values, carrying the missing ones to the next save, and that a save and a restore together give back the selection, are only tested.
 
 Writing out a flow or a deviation is also proved never to panic. That the digits are right is only tested.

@@ -35,13 +35,18 @@ pub table Mistake | message: Str {
 
 pub fn App.new(take rating: Rating) -> App {
   claim identical(result.rating, old rating)
+  claim result.lists_matches()
 
   found = Query.new("").find(rating.gaugings)
   App { rating, found }
 }
 
+// The table has the rows that the search line asks for.
+spec fn App.lists_matches(self) -> Bool { @found == Query.new(@typed).find(@rating.gaugings) }
+
 pub fn App.search(edit self, typed: Str) {
   claim identical(@rating, old @rating)
+  claim @typed == typed and @lists_matches()
 
   @typed = typed
   @found = Query.new(typed).find(@rating.gaugings)
@@ -85,6 +90,7 @@ fn DatumForm.shift(self) -> Shift {
 
 // Applies the shift and closes the form, or leaves it open to be corrected.
 pub fn App.submit_shift(edit self) {
+  claim identical(self, App { ..old self, rating: @rating, datum_form: @datum_form })
   claim identical(@rating.gaugings, old @rating.gaugings)
     and @rating.selected == old @rating.selected
   claim if old @datum_form is some(form) and form.shift() returns shift {
@@ -105,10 +111,13 @@ pub fn App.submit_shift(edit self) {
 
 // The form closes, so that a key that's held down can't remove one shift after another.
 pub fn App.remove_highlighted_shift(edit self) {
+  claim identical(self, App { ..old self, rating: @rating, datum_form: @datum_form })
   claim identical(@rating.gaugings, old @rating.gaugings)
     and @rating.selected == old @rating.selected
   claim if old @datum_form is some(form) {
     @rating.shifts == (old @rating.shifts)[..form.cursor] + (old @rating.shifts)[form.cursor + 1..]
+  } else {
+    @rating.shifts == old @rating.shifts
   }
 
   form = @datum_form else return
