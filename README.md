@@ -38,7 +38,7 @@ Writing out a flow or a deviation is also proved never to panic. That the digits
 
 ## What's only tested
 - **The fit's arithmetic.** On up to 40 generated gaugings, a curve or a reason for none is compared with a plain scan of the offsets.
-- **The screen and keys.** Generated files and shifts are drawn at 80 columns, and each row's stage, shift, flow and deviation are read back. Generated keys move through a table that scrolls, beside a model.
+- **The screen and keys.** Generated files and shifts are drawn at 80 columns, and each row's stage, shift, flow and deviation are read back. Generated keys move through a table that scrolls, beside a model. On a narrower screen, a value that's cut short is checked to end in an ellipsis.
 - **The files.** That covers reading the CSV and the JSON, when a save is made, and never overwriting another program's choices, with full disks, power cuts and two pickers at once.
 - **The built program,** on 100,000 gaugings.
 

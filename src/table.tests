@@ -148,3 +148,29 @@ test "a flow of any size leaves room for the other numbers, even at their widest
     millimetres: -1_000_000_000,
   }))
 }
+
+// Returns the cells of each row, which are made to be one word each.
+fn cells_at(columns: Int) -> List<List<Text>> {
+  gaugings = sample_gaugings().map(gauging => Gauging { ..gauging, site: "Cableway" })
+  shifts = [Shift { from: day("2000-01-01"), millimetres: -1250 }]
+  var app = App.new(Rating.with_choices(gaugings, [true, true, true, false, false], shifts))
+  var session = ui.Session.new((columns, 24))
+  screen = render(edit session, edit app).text().replace("[ ]", "[_]")
+
+  // Even a row's bracket may be cut, so this counts past the panel, the search and the headings.
+  lines = screen.lines()
+  panel_end = lines.find_where(line => line.starts_with("╰")) else panic("there's no panel")
+  lines[panel_end + 3..][..gaugings.size].map(row => row.words().map(word => Text(word)))
+}
+
+test "on a narrow screen, a value is either whole or ends in an ellipsis" {
+  (narrow, wide) = (cells_at(each(20..80)), cells_at(80))
+  expect wide[0].join(" ") == "[x] 2024-01-15 Cableway Reid -0.550 -1250mm 2.500 0.0%"
+  for row, cells in narrow {
+    expect cells.size == wide[row].size
+    for column, cell in cells {
+      whole = wide[row][column]
+      expect cell == whole or (cell.strip_suffix("…") is some(start) and whole.starts_with(start))
+    }
+  }
+}

@@ -52,6 +52,16 @@ test "three gaugings bring the curve, and every gauging's deviation" {
   ]
 }
 
+test "just the selected rows are green, even where a search has marked them" {
+  frame = frame_after([enter, down, down, enter, each("", "i 2024")])
+  for runs in frame.runs() {
+    is_selected = runs.map(run => run.text).join("").starts_with("[x]")
+    expect runs.all(run => run.text.is_blank() or (run.style.color == :green) == is_selected)
+  }
+
+  expect rows_of(frame).count(row => row.starts_with("[x]")) == 2
+}
+
 test "going back to two gaugings removes the curve and its deviations" {
   screen = screen_after([select_first_three, up, enter])
   expect screen.contains("No curve: select at least three gaugings") and not screen.contains("%")
