@@ -39,3 +39,15 @@ test "a bad cell is refused with its line and column" {
   expect from_csv("{header}Weir,Oba,{row}\n") fails csv.RecordError { line: 2, column: found, .. }
     and found == column
 }
+
+test "a repeated heading is refused, even that of a column that isn't used" {
+  extra = each("Stage,remarks", "unit,unit", "Unit,unit")
+  expect from_csv(
+    "site,party,date,stage,discharge,{extra}\nWeir,Oba,2025-03-01,1,1,2,2\n"
+  ) fails csv.ParseError { kind: :duplicate_column, .. }
+}
+
+test "a blank line is skipped, but a row of empty cells is refused" {
+  expect from_csv("{header}\nWeir,Oba,2025-03-01,1,1\n\n").size == 1
+  expect from_csv("{header}Weir,Oba,2025-03-01,1,1\n,,,,\n") fails csv.RecordError { line: 3, .. }
+}
