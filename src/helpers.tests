@@ -17,3 +17,17 @@ pub const sample_csv = """
 pub fn sample_gaugings() -> List<Gauging> {
   gauging.from_csv(sample_csv) catch _ { panic("the sample is valid") }
 }
+
+// A small stream, whose sites and parties have numbers and apostrophes.
+pub const brook_csv = """
+  site,party,date,stage,discharge
+  Site 1,Team 2,2024-01-02,0.100,0.0014
+  Site 2,Team 1,2024-02-12,0.120,0.0025
+  Site 12,O’Neil,2024-03-22,0.200,0.0123
+  Site 2,O'Neil,2025-04-01,0.400,0.0874
+  Site 3,Team 1,2025-05-02,0.700,0.3456
+  """
+
+pub fn brook_gaugings() -> List<Gauging> {
+  gauging.from_csv(brook_csv) catch _ { panic("the sample is valid") }
+}

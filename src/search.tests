@@ -1,6 +1,7 @@
-import ./helpers { sample_gaugings }
+import ./helpers { brook_gaugings, sample_gaugings }
 
-fn found(typed: Str) -> List<Size> { Query.new(typed).find(sample_gaugings()) }
+fn found_in(gaugings: [Gauging], typed: Str) -> List<Size> { Query.new(typed).find(gaugings) }
+fn found(typed: Str) -> List<Size> { found_in(sample_gaugings(), typed) }
 
 test "with nothing typed, every gauging is found in date order" {
   expect found(each("", "  ")) == [0, 1, 2, 3, 4]
@@ -37,7 +38,19 @@ test "every fragment counts toward the best match, whichever is typed last" {
 test "digits are found in a site or a party too" {
   first = sample_gaugings()[0]
   gaugings = [Gauging { ..first, site: "Weir 37" }, first, Gauging { ..first, party: "Crew 37" }]
-  expect Query.new("37").find(gaugings) == [0, 2]
+  expect found_in(gaugings, "37") == [0, 2]
+}
+
+test "a word and a number find just the site or party that has both" {
+  expect found_in(brook_gaugings(), "site 2") == [1, 3]
+  expect found_in(brook_gaugings(), each("site 1", "team 2")) == [0]
+  expect found_in(brook_gaugings(), "site 2 2025") == [3]
+}
+
+test "a number that no name holds, or that follows no word, is found anywhere" {
+  expect found_in(brook_gaugings(), "site 2025") == [3, 4]
+  expect found_in(brook_gaugings(), "site 22") == [2]
+  expect found_in(brook_gaugings(), "2") == [0, 1, 2, 3, 4]
 }
 
 // With so few characters, words often match.
@@ -74,7 +87,7 @@ test "a search finds just the gaugings in which each word matches a field" (
   first = sample_gaugings()[0]
   gaugings =
     names.map(((site, party)) => Gauging { ..first, site: written(site), party: written(party) })
-  indexes = Query.new(words.map(word => written(word)).join(" ")).find(gaugings)
+  indexes = found_in(gaugings, words.map(word => written(word)).join(" "))
   for index, (site, party) in names {
     fields = [plain(site), plain(party), "{first.date}"]
     expect indexes.has(index)

@@ -1,8 +1,8 @@
 // A Session runs the view with no terminal.
 import extra/tui { Frame }
 import ./curve
-import ./gauging { Metres }
-import ./helpers { sample_gaugings }
+import ./gauging { Gauging, Metres }
+import ./helpers { brook_gaugings, sample_gaugings }
 import ./screen_helpers {
   ctrl_d, ctrl_q, ctrl_t, ctrl_u, delete, down, enter, escape, render, rows_of, shift_keys,
   squeezed, tab, up,
@@ -11,8 +11,8 @@ import ./screen_helpers {
 const select_first_three = "{enter}{down}{enter}{down}{enter}"
 
 // Returns the screen after each group of keys has been typed in turn.
-fn frame_after(groups: [Str]) -> Frame {
-  var app = App.new(Rating.new(sample_gaugings())), session = ui.Session.new((80, 24))
+fn frame_after(groups: [Str], gaugings: List<Gauging> = sample_gaugings()) -> Frame {
+  var app = App.new(Rating.new(gaugings)), session = ui.Session.new((80, 24))
   for keys in groups {
     _ = render(edit session, edit app)
     session.send_keys(keys)
@@ -196,6 +196,13 @@ test "the characters that matched are underlined" {
 test "Ctrl-T toggles just the gaugings that were found, and a second one takes that back" {
   expect screen_after(["2024", ctrl_t, escape]) == screen_after([select_first_three])
   expect screen_after([enter, "2024", ctrl_t, ctrl_t, escape]) == screen_after([enter])
+}
+
+test "Ctrl-T toggles just the gaugings of a numbered site" {
+  frame = frame_after(["site 2", ctrl_t], brook_gaugings())
+  expect frame.text().contains("2 of 5 selected")
+  expect rows_of(frame).map(row => Text(row.first_bytes(14)))
+    == ["[x] 2024-02-12", "[x] 2025-04-01"]
 }
 
 type Step = toggle(SampleIndex) | shift(SampleIndex, SmallShift) | remove_first_shift | search(Text)
