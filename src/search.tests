@@ -70,8 +70,10 @@ type Name = [Symbol; 5]
 fn written(symbols: [Symbol]) -> Text { symbols.map(symbol => symbol.written).join("") }
 fn plain(symbols: [Symbol]) -> Text { symbols.map(symbol => "{symbol.plain}").join("") }
 
+fn is_plainly_numeric(word: Str) -> Bool { word.trim_chars(ascii_set("0123456789-")).is_empty() }
+
 fn plainly_matches(word: Str, field: Str) -> Bool {
-  if not word.has('a') and not word.has('b') { return field.contains(word) }
+  if is_plainly_numeric(word) { return field.contains(word) }
   var matched = 0
   for byte in field.bytes {
     if word.get(matched) == byte { matched += 1 }
@@ -80,19 +82,56 @@ fn plainly_matches(word: Str, field: Str) -> Bool {
   matched == word.size
 }
 
-test "a search finds just the gaugings in which each word matches a field" (
+fn plainly_holds(name: Str, number: Str) -> Bool {
+  name.split_in(ascii_set_where(byte => byte is not '0'..='9')).has(number)
+}
+
+// Compares a search with the rules in README.md. Each row has a site and a party.
+fn expect_plain_search(rows: [(Name, Name)], words: [Word]) {
+  first = sample_gaugings()[0]
+  gaugings =
+    rows.map(((site, party)) => Gauging { ..first, site: written(site), party: written(party) })
+  names = rows.map(((site, party)) => [plain(site), plain(party)])
+  typed = words.map(word => plain(word))
+  var expected = names.map(([site, party]) => typed.all(word => {
+    [site, party, "{first.date}"].any(field => plainly_matches(word, field))
+  }))
+
+  for at in 1..typed.size {
+    (word, number) = (typed[at - 1], typed[at])
+    if is_plainly_numeric(word) { continue }
+    has_pair = names.map(pair => {
+      pair.any(name => plainly_matches(word, name) and plainly_holds(name, number))
+    })
+
+    for index, is_named in has_pair {
+      if has_pair.has(true) and not is_named { expected[index] = false }
+    }
+  }
+
+  indexes = found_in(gaugings, words.map(word => written(word)).join(" "))
+  for index, is_expected in expected { expect indexes.has(index) == is_expected }
+}
+
+test "a search finds just the gaugings that a plain one does" (
   names: [(Name, Name); 6],
   words: [Word; 2],
 ) {
-  first = sample_gaugings()[0]
-  gaugings =
-    names.map(((site, party)) => Gauging { ..first, site: written(site), party: written(party) })
-  indexes = found_in(gaugings, words.map(word => written(word)).join(" "))
-  for index, (site, party) in names {
-    fields = [plain(site), plain(party), "{first.date}"]
-    expect indexes.has(index)
-      == words.all(word => fields.any(field => plainly_matches(plain(word), field)))
-  }
+  expect_plain_search(names, words)
+}
+
+// Words of any symbols are seldom a number that a name holds.
+test "a number finds just what a plain search does, before or after any word" (
+  names: [(Name, Name); 6],
+  symbols: [Symbol; 2],
+) {
+  (word, other): (Word, Word) = ([symbols[0]], [symbols[1]])
+  number: Word = each([:two], [:five], [:two, :five], [:two, :two])
+  expect_plain_search(names, [word, number])
+  expect_plain_search(names, [number, word])
+  expect_plain_search(names, [word, other, number])
+  expect_plain_search(names, [word, number, other])
+  expect_plain_search(names, [word, number, other, [:five]])
 }
 
 test "the characters that matched are known" {
