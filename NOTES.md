@@ -12,6 +12,7 @@
 4. Every deviation that I see comes from the current curve and the current stages.
 5. A gauging that I left out has no pull on the curve.
 6. My field records are never changed.
+7. Ctrl-T toggles just the gaugings that are listed.
 
 ## Other rules
 - The fit is least squares on the logarithm of the discharge, with every selected gauging weighted alike. The offset is a whole number of millimetres, from 1 mm to 100 m below the lowest selected stage.
@@ -22,6 +23,7 @@
 - Selected rows are green. In a narrow terminal the names are cut short first, and below about 55 columns the numbers too. A value that's cut ends in an ellipsis.
 - A gauging starts unselected, including one that's added to the CSV file later. A search never changes the selection or the curve.
 - Rows are in date order, or best match first during a search. Words are split at any kind of space, and each has to match within one field. A word of digits and hyphens has to appear as typed, and any other matches its letters in order, whatever their case and accents. Other spellings don't match, so `ss` doesn't find `ß`, nor `'` a curly apostrophe.
+- A word and its number, as in `site 2`, are ranked and underlined by the site or party that has both. The number is compared as written, so `site 2` doesn't pair with Site 02.
 - The CSV file is UTF-8 with commas. Its columns may be in any order and case, and others are ignored, but no heading may be repeated. Dates are YYYY-MM-DD. A file with a bad row, or with no rows, is refused whole.
 - A discharge can't be negative. A recorded stage or a shift beyond ±1,000 km is refused, so that sums stay exact.
 - A saved selection knows a gauging by all five of its values. One that's since been edited or removed is left out of the fit, with a warning. It stays in the choices file until it's deleted there by hand, so opening the wrong CSV file loses nothing. The exception is a removed duplicate, which is forgotten if a row just like it is taken out of the fit.

@@ -22,6 +22,8 @@ The second file keeps your selection and datum shifts. It's made at your first c
 | Ctrl-D | Enter a datum shift, or Tab to an earlier one and Delete it |
 | Ctrl-Q | Quit |
 
+A number (a word of digits alone) may belong to the word straight before it, unless that word is just digits and hyphens. If some site or party in the file both matches the word and holds the number with no other digit beside it, the pair finds only gaugings with such a site or party. So `site 2` finds Site 2, but not Site 12, nor Site 1 in 2024. Otherwise each of the two matches by itself, as in `site 2025`. Any other words narrow the search further.
+
 In the demo, Ctrl-T selects everything, and the deviations are wild, because the staff was reset in March 2025. Press Ctrl-D, and enter `2025-03-01` and `60`. One bad gauging now stands out: type `2024-01` and press Enter to take it out.
 
 ## What's proved

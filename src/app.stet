@@ -7,6 +7,8 @@ import ./search { Query }
 pub data App {
   rating: Rating,
   typed: Text = "",
+  // This is kept for the view, since making it again could take a pass over every gauging.
+  query: Query,
   // The table's rows, which are the indexes of the gaugings that match what's typed.
   found: List<Size>,
   // The highlighted row.
@@ -37,19 +39,23 @@ pub fn App.new(take rating: Rating) -> App {
   claim identical(result.rating, old rating)
   claim result.lists_matches()
 
-  found = Query.new("").find(rating.gaugings)
-  App { rating, found }
+  query = Query.new("", rating.gaugings)
+  found = query.find(rating.gaugings)
+  App { rating, query, found }
 }
 
 // The table has the rows that the search line asks for.
-spec fn App.lists_matches(self) -> Bool { @found == Query.new(@typed).find(@rating.gaugings) }
+spec fn App.lists_matches(self) -> Bool {
+  identical(@query, Query.new(@typed, @rating.gaugings)) and @found == @query.find(@rating.gaugings)
+}
 
 pub fn App.search(edit self, typed: Str) {
   claim identical(@rating, old @rating)
   claim @typed == typed and @lists_matches()
 
   @typed = typed
-  @found = Query.new(typed).find(@rating.gaugings)
+  @query = Query.new(typed, @rating.gaugings)
+  @found = @query.find(@rating.gaugings)
   @cursor = 0
 }
 

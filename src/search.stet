@@ -5,12 +5,31 @@ import ./gauging { Gauging }
 
 pub type Query { fragments: List<Fragment> }
 
-// Digits are matched exactly, since as scattered characters 2025 would also find 2024-05-20.
-type Fragment = letters(fuzzy.Query) | digits(Text)
+type Fragment =
+  | letters(fuzzy.Query)
+  // Digits are matched exactly, since as scattered characters 2025 would also find 2024-05-20.
+  | digits(Text)
+  // A word and the number after it, such as "site 2", which one site or party has to match.
+  | numbered_name(fuzzy.Query, Text)
 
-pub fn Query.new(typed: Str) -> Query {
+// Whether a number belongs to the word before it depends on the names in the whole file.
+pub fn Query.new(typed: Str, gaugings: [Gauging]) -> Query {
+  var fragments = List<Fragment>()
+
   // A capital would make a fuzzy query heed case.
-  Query { fragments: unicode.words(unicode.lower(typed)).map(word => Fragment.new(word)) }
+  for word in unicode.words(unicode.lower(typed)) {
+    if fragments.last() is some(:letters(letters)) and word.bytes.all(byte => byte.is_digit()) {
+      pair = Fragment.numbered_name(letters, word)
+      if gaugings.any(gauging => pair.best_score([gauging.site, gauging.party]) is not none) {
+        fragments[fragments.size - 1] = pair
+        continue
+      }
+    }
+
+    fragments.push(Fragment.new(word))
+  }
+
+  Query { fragments }
 }
 
 fn Fragment.new(word: Str) -> Fragment {
@@ -46,17 +65,38 @@ fn Query.score(self, gauging: Gauging) -> Int? {
   fields: [Str; 3] = [gauging.site, gauging.party, date]
   var total = 0
   for fragment in @fragments {
-    total += try fields.filter_map(field => fragment.score(field)).max()
+    total += try fragment.best_score(
+      if fragment is :numbered_name(..) { fields[..2] } else { fields[..] }
+    )
   }
 
   total
+}
+
+fn Fragment.best_score(self, fields: [Str]) -> Int? {
+  fields.filter_map(field => @score(field)).max()
 }
 
 fn Fragment.score(self, field: Str) -> Int? {
   match self {
     :letters(letters) => letters.score(field)
     :digits(digits) => if field.contains(digits) { 0 } else { none }
+    :numbered_name(letters, number) => {
+      _ = try find_number(field, number)
+      letters.score(field)
+    }
   }
+}
+
+// Returns where the name first has this number with no other digit beside it.
+fn find_number(name: Str, number: Str) -> Int? {
+  var start = 0
+  for run in name.bytes.chunks_by(byte => byte.is_digit()) {
+    if run == number.bytes { return start }
+    start += run.size
+  }
+
+  none
 }
 
 // Returns the byte offsets of the field's characters that match a fragment.
@@ -67,9 +107,15 @@ pub fn Query.match_offsets(self, field: Str) -> List<Size> {
 fn Fragment.match_offsets(self, field: Str) -> List<Size> {
   match self {
     :letters(letters) => letters.match_offsets(field)
-    :digits(digits) => {
-      start = field.find_bytes(digits) else return []
-      List.filled_by(digits.size, at => Size(start + at))
+    :digits(digits) => offsets_from(field.find_bytes(digits) else return [], digits.size)
+    :numbered_name(letters, number) => {
+      start = find_number(field, number) else return []
+      if letters.score(field) is none { return [] }
+      letters.match_offsets(field) + offsets_from(start, number.size)
     }
   }
+}
+
+fn offsets_from(start: Int, count: Size) -> List<Size> {
+  List.filled_by(count, at => Size(start + at))
 }

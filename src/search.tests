@@ -1,6 +1,9 @@
 import ./helpers { brook_gaugings, sample_gaugings }
 
-fn found_in(gaugings: [Gauging], typed: Str) -> List<Size> { Query.new(typed).find(gaugings) }
+fn found_in(gaugings: [Gauging], typed: Str) -> List<Size> {
+  Query.new(typed, gaugings).find(gaugings)
+}
+
 fn found(typed: Str) -> List<Size> { found_in(sample_gaugings(), typed) }
 
 test "with nothing typed, every gauging is found in date order" {
@@ -51,6 +54,11 @@ test "a number that no name holds, or that follows no word, is found anywhere" {
   expect found_in(brook_gaugings(), "site 2025") == [3, 4]
   expect found_in(brook_gaugings(), "site 22") == [2]
   expect found_in(brook_gaugings(), "2") == [0, 1, 2, 3, 4]
+}
+
+test "a number belongs to its word even if the other words then leave nothing" {
+  expect found_in(brook_gaugings(), "site 12 2025").is_empty()
+  expect found_in(brook_gaugings(), "2024 site 3").is_empty()
 }
 
 // With so few characters, words often match.
@@ -135,8 +143,15 @@ test "a number finds just what a plain search does, before or after any word" (
 }
 
 test "the characters that matched are known" {
-  expect Query.new("mb 05").match_offsets("Mill Bridge") == [0, 5]
-  expect Query.new("mb 05").match_offsets("2024-05-20") == [5, 6]
+  expect Query.new("mb 05", []).match_offsets("Mill Bridge") == [0, 5]
+  expect Query.new("mb 05", []).match_offsets("2024-05-20") == [5, 6]
+}
+
+test "a word and its number are marked only in a name that has both" {
+  site = "Site 12, bay 2"
+  query = Query.new("si 2", [Gauging { ..sample_gaugings()[0], site }])
+  expect query.match_offsets(site) == [0, 1, 13]
+  expect query.match_offsets(each("Site 12", "Team 2", "2024-02-02")).is_empty()
 }
 
 test "whatever is typed, no gauging is found twice" (typed: Text) {

@@ -87,14 +87,13 @@ fn gauging_table(edit app: App) {
     align: column.align,
   })
 
-  query = Query.new(app.typed)
   app.cursor = ui.table_list(
     "gaugings",
     headings,
     app.found.size,
     app.cursor,
     takes_focus: false,
-    (row, at) => { cell(app.rating, app.found[row], Column.all[at], query) },
+    (row, at) => { cell(app.rating, app.found[row], Column.all[at], app.query) },
   )
 }
 

@@ -65,6 +65,7 @@ fn main() {
     ("\x14", "Q = 10.0000 × (h - 0.200)^2.0000"),
     ("site 2024", "1333 found"),
     ("\r", "99999 of 100000 selected"),
+    ("\x15site 2", "14286 found"),
     ("\x041950-01-01\r35\r", "(h - 0.235)"),
   ])
   play([("", "99999 of 100000 selected"), ("", "(h - 0.235)")])
