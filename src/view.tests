@@ -52,6 +52,18 @@ test "three gaugings bring the curve, and every gauging's deviation" {
   ]
 }
 
+test "a small stream's flows have the figures to check its deviations by" {
+  frame = frame_after([ctrl_t], brook_gaugings())
+  expect frame.text().contains("Q = 0.94298 × (h - 0.033)^2.4175")
+  expect rows_of(frame) == [
+    "[x] 2024-01-02 Site 1 Team 2 0.100 0.00140 +2.2%",
+    "[x] 2024-02-12 Site 2 Team 1 0.120 0.00250 -2.9%",
+    "[x] 2024-03-22 Site 12 O’Neil 0.200 0.0123 -1.3%",
+    "[x] 2025-04-01 Site 2 O'Neil 0.400 0.0874 +4.6%",
+    "[x] 2025-05-02 Site 3 Team 1 0.700 0.346 -2.4%",
+  ]
+}
+
 test "just the selected rows are green, even where a search has marked them" {
   frame = frame_after([enter, down, down, enter, each("", "i 2024")])
   for runs in frame.runs() {

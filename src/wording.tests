@@ -26,6 +26,12 @@ test "a trickle isn't shown as no flow" {
   expect [1234.5, 0.001, 0.000412, 0.0].map(discharge).join(" ") == "1234.500 0.001 0.000412 0.000"
 }
 
+test "a small flow keeps three figures, even if it rounds up to the next power of ten" {
+  expect [0.0, 0.09996, 0.000412, 12.3456].map(discharge).join(" ") == "0.000 0.100 0.000412 12.346"
+  expect [0.0996, 0.009996, 0.00996, 0.0009996, 0.0001].map(discharge).join(" ")
+    == "0.0996 0.0100 0.00996 0.00100 0.000100"
+}
+
 test "a flow that would take many digits gets an exponent" {
   expect [0.0000412, 1e-300, 5e-324, 999_999.5, 1e6, 9.999e20].map(discharge).join(" ")
     == "4.12e-5 1.00e-300 4.94e-324 999999.500 1.00e6 1.00e21"
