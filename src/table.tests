@@ -48,12 +48,12 @@ fn point_of(recorded: Gauging, shifts: [Shift]) -> Point {
   Point { stage, discharge: recorded.discharge }
 }
 
-// A flow is right to the litre, or to three figures if it's under a litre or has an exponent.
+// A flow is right to three figures, and also to the litre unless it has an exponent.
 fn is_flow(shown: Str, flow: F64) -> Bool {
   (digits, exponent) = shown.cut('e')
   number = digits.to_float() else return false
   if flow == 0.0 { return shown == "0.000" }
-  if flow >= 0.001 and exponent is none { return (number - flow).abs() <= 0.000_500_1 }
+  if exponent is none and (number - flow).abs() > 0.000_500_1 { return false }
   power = (exponent else "0").to_float() else return false
   (number.log10() + power - flow.log10()).abs() <= F64(1.005_001).log10()
 }

@@ -32,6 +32,22 @@ test "a small flow keeps three figures, even if it rounds up to the next power o
     == "0.0996 0.0100 0.00996 0.00100 0.000100"
 }
 
+type FlowDigits = Int where 10_000 <= it <= 99_999
+
+test "a flow is shown to the litre or to three figures, whichever shows more" (digits: FlowDigits) {
+  for power in -4..6 {
+    flow = F64.from_decimal(digits, power - 4)
+    shown = discharge(flow)
+    (_, some(decimals)) = shown.cut('.') else panic("{shown} has no point")
+    figures = shown.replace(".", "").trim_start_chars("0").size
+    expect min(decimals.size, figures) == 3
+
+    // It's out by no more than half of its third figure, or of a litre.
+    allowed = F64.from_decimal(500_001, min(power - 2, -3) - 6)
+    expect shown.to_float() is some(number) and (number - flow).abs() <= allowed
+  }
+}
+
 test "a flow that would take many digits gets an exponent" {
   expect [0.0000412, 1e-300, 5e-324, 999_999.5, 1e6, 9.999e20].map(discharge).join(" ")
     == "4.12e-5 1.00e-300 4.94e-324 999999.500 1.00e6 1.00e21"
