@@ -19,7 +19,7 @@
 - There's no curve, and the screen says why, if the selected gaugings have fewer than three different stages, include one with no flow, are best fitted by a curve that's level or falls with the stage, or fit best with the offset at the full 100 m.
 - A deviation is (measured - curve) / curve, so a positive one means more water than the curve gives. A gauging at or below the offset shows "off curve".
 - The table shows each stage with its shifts applied, and their total beside it. Shifts add up, and may be entered in any order of dates.
-- A flow is shown to the litre, or to three figures if it's under a litre a second. One under 0.0001 m³/s, or of a million or more, has three figures and an exponent, as in 4.12e-5, so that every row's numbers fit in 80 columns.
+- A flow is shown to the litre, or to three significant figures, whichever shows more. No flow at all is 0.000. Any other under 0.0001 m³/s, or of a million or more, has three figures and an exponent, as in 4.12e-5, so that every row's numbers fit in 80 columns.
 - Selected rows are green. In a narrow terminal the names are cut short first, and below about 55 columns the numbers too. A value that's cut ends in an ellipsis.
 - A gauging starts unselected, including one that's added to the CSV file later. A search never changes the selection or the curve.
 - Rows are in date order, or best match first during a search. Words are split at any kind of space, and each has to match within one field. A word of digits and hyphens has to appear as typed, and any other matches its letters in order, whatever their case and accents. Other spellings don't match, so `ss` doesn't find `ß`, nor `'` a curly apostrophe.

@@ -54,14 +54,20 @@ pub fn deviation(percent: F64) -> Text {
   "{sign}{digits}%"
 }
 
-// Shows litres a second, or three significant figures of a flow that's below one litre a second or
-// beyond any river's. It has to stay short, or one flow would squeeze every row's other columns.
+// Shows litres a second or three significant figures, whichever is more. A flow that's far from any
+// river's gets an exponent, or it would squeeze every row's other columns.
 pub fn discharge(flow: F64) -> Text {
   claim never panics
 
-  if flow == 0.0 or 0.001 <= flow < 1e6 { return flow.to_fixed(3) }
-  if 0.0001 <= flow < 0.001 { return flow.to_fixed(6) }
-  with_exponent(flow.log10(), places: 2)
+  if not (flow == 0.0 or 0.0001 <= flow < 1e6) { return with_exponent(flow.log10(), places: 2) }
+
+  // The figures are counted after rounding, which can add one, as it takes 0.09996 to 0.1000.
+  for places in reverse 4..=6 {
+    digits = flow.to_fixed(places)
+    if digits.trim_start_chars(ascii_set("0.")).size == 3 { return digits }
+  }
+
+  flow.to_fixed(3)
 }
 
 pub fn millimetres(shift: Int) -> Text {

@@ -23,7 +23,8 @@ test "a deviation has a sign unless it rounds to zero" {
 }
 
 test "a trickle isn't shown as no flow" {
-  expect [1234.5, 0.001, 0.000412, 0.0].map(discharge).join(" ") == "1234.500 0.001 0.000412 0.000"
+  expect [1234.5, 0.001, 0.000412, 0.0].map(discharge).join(" ")
+    == "1234.500 0.00100 0.000412 0.000"
 }
 
 test "a small flow keeps three figures, even if it rounds up to the next power of ten" {
