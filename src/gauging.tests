@@ -40,14 +40,13 @@ test "a bad cell is refused with its line and column" {
     and found == column
 }
 
-test "a repeated heading is refused, even that of a column that isn't used" {
-  extra = each("Stage,remarks", "unit,unit", "Unit,unit")
-  expect from_csv(
-    "site,party,date,stage,discharge,{extra}\nWeir,Oba,2025-03-01,1,1,2,2\n"
-  ) fails csv.ParseError { kind: :duplicate_column, .. }
+test "a heading that isn't used may be repeated" {
+  extra = each("unit,discharge,unit", "Unit,discharge, unit ", ",discharge,")
+  expect from_csv("site,party,date,stage,{extra}\nFord,Reid,2024-01-02,0.100,m,0.25,m3/s\n")
+    == from_csv("{header}Ford,Reid,2024-01-02,0.100,0.250\n")
 }
 
-test "a blank line is skipped, but a row of empty cells is refused" {
+test "a blank line is skipped, and so is a row of empty cells" {
   expect from_csv("{header}\nWeir,Oba,2025-03-01,1,1\n\n").size == 1
-  expect from_csv("{header}Weir,Oba,2025-03-01,1,1\n,,,,\n") fails csv.RecordError { line: 3, .. }
+  expect from_csv("{header}Weir,Oba,2025-03-01,1,1\n,,,,\n").size == 1
 }

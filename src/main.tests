@@ -2,7 +2,7 @@
 import sockets { FakeSignals }
 import system { FakeDisk, FakeEnv, FakeLog, FakeStdin, FakeStdout }
 import unix { FakeTerminal }
-import ./helpers { sample_csv }
+import ./helpers { brook_csv, sample_csv }
 import ./rating
 
 const ctrl_q = "\x11"
@@ -55,6 +55,32 @@ test "a file that can't be used is refused with the reason" {
     ("", "no gaugings"),
     ("site,party,date,stage\nFord,Reid,2025-06-01,0.4\n", "discharge"),
     ("{sample_csv}\nFord,Reid,2025-06-02,high,1\n", "line 7"),
+  )
+  Fs.files["river.csv"] = copy contents.bytes
+  expect main() == 1 and Log.lines.any(line => line.contains(reason))
+}
+
+fn untidy_csv() -> Text {
+  ",,,,\n{brook_csv.replace("0.0025\n", "0.0025\n   \n")}\n, ,\n"
+}
+
+test "a spreadsheet's empty rows change neither the gaugings nor the curve" {
+  run_as_written()
+  Fs.files["river.csv"] = untidy_csv().into_bytes()
+  Stdin.after(1s, "\x14{ctrl_q}")
+  expect main() == 0 and Stdout.out.ends_with("Q = 0.94298 × (h - 0.033)^2.4175\n")
+  expect load_gaugings("river.csv") == gauging.from_csv(brook_csv)
+}
+
+test "an untidy file with a real fault is refused, and the message says where" {
+  run_as_written()
+  with_units = "site,party,date,stage,unit,discharge,unit\nFord,Reid,2024-01-02,0.100,m,0.25,m3/s"
+  (contents, reason): (Text, Str) = each(
+    (untidy_csv().replace("2025-05-02", "2025-05-32"), "line 8"),
+    ("{with_units}\n,,,,m,,\n", "line 3"),
+    ("site,party,date,stage,discharge,Stage\nFord,Reid,2024-01-02,0.100,0.25,0.200\n", "stage"),
+    ("site,party,date,stage,discharge\n,,,,\n", "no gaugings"),
+    (",,,,\n", "no gaugings"),
   )
   Fs.files["river.csv"] = copy contents.bytes
   expect main() == 1 and Log.lines.any(line => line.contains(reason))
