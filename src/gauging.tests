@@ -50,3 +50,99 @@ test "a blank line is skipped, and so is a row of empty cells" {
   expect from_csv("{header}\nWeir,Oba,2025-03-01,1,1\n\n").size == 1
   expect from_csv("{header}Weir,Oba,2025-03-01,1,1\n,,,,\n").size == 1
 }
+
+// Each is a way to write a cell that has nothing in it.
+table Blank   | written: Str {
+  empty       | ""
+  spaces      | "  "
+  wide_spaces | "\t\u{a0}\u{3000}"
+  quoted      | "\"\""
+  line_breaks | "\" \r\n\r\n\r\""
+}
+
+// Each is a way to write a cell that has something in it, though the last isn't valid CSV.
+table Mark   | written: Str {
+  letter     | " m "
+  zero       | "0"
+  hyphen     | "-"
+  comma      | "\",\""
+  quote      | "\"\"\"\""
+  bare_quote | "6\""
+}
+
+type Row = gauging(unit: Blank) | blank(List<Blank>)
+type Commas = Int where 0 <= it <= 7
+
+fn blank_row(cells: [Blank]) -> Text { cells.map(cell => cell.written).join(",") }
+
+// Each gauging's stage is its position in `rows`.
+fn sheet(above: [List<Blank>], rows: [Row], ending: Str) -> Text {
+  var text = "\u{feff}"
+  for cells in above { text.add("{blank_row(cells)}{ending}") }
+  text.add("\"unit\n(SI)\",Site,party,date,\"stage\n\",discharge,\"unit\n(SI)\"{ending}")
+  for at, row in rows {
+    match row {
+      :gauging(unit) => text.add("{unit.written},\"Weir\n,,\n\",,2025-03-01,{at},1,{ending}")
+      :blank(cells) => text.add("{blank_row(cells)}{ending}")
+    }
+  }
+
+  text
+}
+
+test "every gauging is read whole, wherever the blank rows are" (
+  above: List<List<Blank>>,
+  rows: List<Row>,
+  last: List<Blank>,
+) {
+  var expected = List<Gauging>()
+  for at, row in rows {
+    if row is :blank(_) { continue }
+    stage = Metres.units(at * 1000)
+    expected.push(Gauging {
+      site: "Weir\n,,\n",
+      party: "",
+      date: day("2025-03-01"),
+      stage,
+      discharge: 1.0,
+    })
+  }
+
+  expect from_csv(sheet(above, rows, each("\n", "\r\n")) + blank_row(last)) == expected
+}
+
+fn refused_line(text: Str) -> Int? {
+  _ = from_csv(text) catch e {
+    return match e {
+      csv.ParseError(error) => error.line
+      csv.RecordError(error) => error.line
+    }
+  }
+
+  none
+}
+
+test "a row with a mark in any cell isn't skipped, and the message has its line" (
+  above: List<List<Blank>>,
+  rows: List<Row>,
+  mark: Mark,
+  position: Commas,
+) {
+  before = sheet(above, rows, each("\n", "\r\n"))
+
+  // The row has as many cells as the headings, or fewer, or more.
+  after = ",".repeat(each(max(6 - position, 0), 0, 7))
+  text = "{before}{",".repeat(position)}{mark.written}{after}\n,,\nanother \"fault\n"
+  expect refused_line(text) == before.count("\n") + 1
+}
+
+test "a heading that's used is refused by name if it's repeated, in any capitals" (
+  above: List<List<Blank>>,
+) {
+  name = each("site", "party", "date", "stage", "discharge")
+  again = each(Text(name), " {name.upper_ascii()} ")
+  before = above.map(cells => "{blank_row(cells)}\n").join("")
+  expect from_csv("{before}unit,unit,{again},{header}") fails csv.RecordError { column, line, .. }
+    and column == name
+    and line == before.count("\n") + 1
+}
