@@ -3,7 +3,6 @@
 ## Open questions about the spec
 - **Is a site a gauge of its own?** The spec speaks of one stream, one gauge and one curve. So a file holds the gaugings of one gauge, and a site is where the flow was measured, such as a bridge or a cableway. All sites share the curve, and a datum shift applies to all of them. Keep each gauge in a file of its own.
 - **Which way does a shift go?** The millimetres are added to the recorded stages. If a reset staff reads 30 mm too low, enter 30.
-- **Should an untidy CSV file be accepted?** The spec gives no format. A file is refused if two columns have the same heading, even unused ones such as `unit`, or if a row has only commas, as a spreadsheet may leave at the end. Both could be skipped instead.
 
 ## Rules that must always hold
 1. A datum shift moves every stage recorded on or after its date by exactly the millimetres that I gave, and leaves earlier stages alone.
@@ -13,6 +12,8 @@
 5. A gauging that I left out has no pull on the curve.
 6. My field records are never changed.
 7. Ctrl-T toggles just the gaugings that are listed.
+8. No row with anything written in it is ever skipped in silence.
+9. A file that used to open gives me the same gaugings, selection, curve and deviations as before.
 
 ## Other rules
 - The fit is least squares on the logarithm of the discharge, with every selected gauging weighted alike. The offset is a whole number of millimetres, from 1 mm to 100 m below the lowest selected stage.
@@ -24,7 +25,8 @@
 - A gauging starts unselected, including one that's added to the CSV file later. A search never changes the selection or the curve.
 - Rows are in date order, or best match first during a search. Words are split at any kind of space, and each has to match within one field. A word of digits and hyphens has to appear as typed, and any other matches its letters in order, whatever their case and accents. Other spellings don't match, so `ss` doesn't find `ß`, nor `'` a curly apostrophe.
 - A word and its number, as in `site 2`, are ranked and underlined by the site or party that has both. The number is compared as written, so `site 2` doesn't pair with Site 02.
-- The CSV file is UTF-8 with commas. Its columns may be in any order and case, and others are ignored, but no heading may be repeated. Dates are YYYY-MM-DD. A file with a bad row, or with no rows, is refused whole.
+- The CSV file is UTF-8 with commas. Its columns may be in any order and case, and others are ignored, even if their headings repeat. If one of the five is repeated, in any case, the file is refused and the message names it. Dates are YYYY-MM-DD. A file with a bad row, or with no gaugings, is refused whole.
+- A row is skipped if its cells are all empty or only spaces, however many it has, and even above the headings. Tabs, line breaks, and no-break or zero-width spaces count as spaces. A message's line number counts the skipped rows.
 - A discharge can't be negative. A recorded stage or a shift beyond ±1,000 km is refused, so that sums stay exact.
 - A saved selection knows a gauging by all five of its values. One that's since been edited or removed is left out of the fit, with a warning. It stays in the choices file until it's deleted there by hand, so opening the wrong CSV file loses nothing. The exception is a removed duplicate, which is forgotten if a row just like it is taken out of the fit.
 - A choices file that can't be read, or that another program has changed since it was read, is never overwritten. A failed save is shown and tried again. If it still fails at the end, the choices are printed, and the exit code is 1.
