@@ -16,6 +16,10 @@ test "a site or a party is found by some of its letters, in any case and without
   expect found(each("muller", "MÜLLER")) == [3]
 }
 
+test "a straight apostrophe and a curly one find each other" {
+  expect found_in(brook_gaugings(), each("o'neil", "o’neil", "o‘neil")) == [2, 3]
+}
+
 test "digits find only the dates that have them side by side" {
   expect found("2025") == [3, 4]
   expect found("2024-1") == [2]

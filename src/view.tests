@@ -205,6 +205,11 @@ test "the characters that matched are underlined" {
   expect site_runs.filter(run => run.style.underline).map(run => run.text).join(" ") == "2025 C b w"
 }
 
+test "a name is shown and underlined with its own apostrophe" {
+  runs = frame_after([each("o'nl", "o’nl")], brook_gaugings()).runs().flat_map(row => row)
+  expect runs.filter(run => run.style.underline).map(run => run.text).join(" ") == "O’N l O'N l"
+}
+
 test "Ctrl-T toggles just the gaugings that were found, and a second one takes that back" {
   expect screen_after(["2024", ctrl_t, escape]) == screen_after([select_first_three])
   expect screen_after([enter, "2024", ctrl_t, ctrl_t, escape]) == screen_after([enter])
