@@ -158,6 +158,37 @@ test "a word and its number are marked only in a name that has both" {
   expect query.match_offsets(each("Site 12", "Team 2", "2024-02-02")).is_empty()
 }
 
+table Apostrophe | written: Str {
+  straight       | "'"
+  opening        | "‘"
+  closing        | "’"
+}
+
+// Returns which characters are marked, by their positions among the name's characters.
+fn marked_characters(query: Query, name: Str) -> List<Int> {
+  query.match_offsets(name).map(offset => name[..offset].char_count())
+}
+
+test "the kind of apostrophe changes neither what's found, nor its order, nor what's marked" (
+  parts: [(Word, Apostrophe, Symbol, Apostrophe, Symbol); 6],
+  symbol: Symbol,
+  typed: Apostrophe,
+) {
+  first = sample_gaugings()[0]
+  sites = parts.map(((a, b, c, d, e)) => "{written(a)}{b.written}{c.written}{d.written}{e.written}")
+  plain_sites = parts.map(((a, _, c, _, e)) => "{written(a)}'{c.written}'{e.written}")
+  gaugings = sites.map(site => Gauging { ..first, site })
+  plain_gaugings = plain_sites.map(site => Gauging { ..first, site })
+
+  after = each("", " 2")
+  query = Query.new("{typed.written}{symbol.written}{after}", gaugings)
+  plain_query = Query.new("'{symbol.written}{after}", plain_gaugings)
+  expect query.find(gaugings) == plain_query.find(plain_gaugings)
+  for at, site in sites {
+    expect marked_characters(query, site) == marked_characters(plain_query, plain_sites[at])
+  }
+}
+
 test "whatever is typed, no gauging is found twice" (typed: Text) {
   indexes = found(typed)
   expect Set.of(indexes).size == indexes.size and indexes.all(index => index < 5)
