@@ -23,7 +23,7 @@
 - A flow is shown to the litre, or to three significant figures, whichever shows more. No flow at all is 0.000. Any other under 0.0001 m³/s, or of a million or more, has three figures and an exponent, as in 4.12e-5, so that every row's numbers fit in 80 columns.
 - Selected rows are green. In a narrow terminal the names are cut short first, and below about 55 columns the numbers too. A value that's cut ends in an ellipsis.
 - A gauging starts unselected, including one that's added to the CSV file later. A search never changes the selection or the curve.
-- Rows are in date order, or best match first during a search. Words are split at any kind of space, and each has to match within one field. A word of digits and hyphens has to appear as typed, and any other matches its letters in order, whatever their case and accents. Other spellings don't match, so `ss` doesn't find `ß`, nor `'` a curly apostrophe.
+- Rows are in date order, or best match first during a search. Words are split at any kind of space, and each has to match within one field. A word of digits and hyphens has to appear as typed, and any other matches its letters in order, whatever their case and accents. The apostrophes `'`, `‘` and `’` match one another, though a name is shown and saved as the file has it. Other spellings don't match, so `ss` doesn't find `ß`.
 - A word and its number, as in `site 2`, are ranked and underlined by the site or party that has both. The number is compared as written, so `site 2` doesn't pair with Site 02.
 - The CSV file is UTF-8 with commas. Its columns may be in any order and case, and others are ignored, even if their headings repeat. If one of the five is repeated, in any case, the file is refused and the message names it. Dates are YYYY-MM-DD. A file with a bad row, or with no gaugings, is refused whole.
 - A row is skipped if its cells are all empty or only spaces, however many it has, and even above the headings. Tabs, line breaks, and no-break or zero-width spaces count as spaces. A message's line number counts the skipped rows.

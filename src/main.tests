@@ -99,6 +99,14 @@ test "the next session carries on from the choices, and applies each shift once"
   expect Fs.files["river.csv"] == sample_csv
 }
 
+test "a name is saved with the apostrophe that the file has, whichever found it" {
+  run_as_written()
+  Fs.files["river.csv"] = copy brook_csv.bytes
+  Stdin.after(1s, "o'neil\x14{ctrl_q}")
+  expect main() == 0 and saved_rating().selected == [false, false, true, true, false]
+  expect Fs.files["choices.json"].contains(each("O’Neil", "O'Neil"))
+}
+
 test "a change just before SIGTERM is saved" {
   run_as_written()
   Stdin.after(1s, select_2024)

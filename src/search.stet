@@ -6,11 +6,11 @@ import ./gauging { Gauging }
 pub type Query { fragments: List<Fragment> }
 
 type Fragment =
-  | letters(fuzzy.Query)
+  | letters(Letters)
   // Digits are matched exactly, since as scattered characters 2025 would also find 2024-05-20.
   | digits(Text)
   // A word and the number after it, such as "site 2", which one site or party has to match.
-  | numbered_name(fuzzy.Query, Text)
+  | numbered_name(Letters, Text)
 
 // Whether a number belongs to the word before it depends on the names in the whole file.
 pub fn Query.new(typed: Str, gaugings: [Gauging]) -> Query {
@@ -34,7 +34,7 @@ pub fn Query.new(typed: Str, gaugings: [Gauging]) -> Query {
 
 fn Fragment.new(word: Str) -> Fragment {
   is_numeric = word.bytes.all(byte => byte.is_digit() or byte == '-')
-  if is_numeric { :digits(word) } else { :letters(fuzzy.query(word)) }
+  if is_numeric { :digits(word) } else { :letters(Letters.new(word)) }
 }
 
 // Returns the indexes of the gaugings that match every fragment, with the best first. Ties keep
@@ -119,3 +119,21 @@ fn Fragment.match_offsets(self, field: Str) -> List<Size> {
 fn offsets_from(start: Int, count: Size) -> List<Size> {
   List.filled_by(count, at => Size(start + at))
 }
+
+// A word that matches its letters in order, and takes any apostrophe for any other.
+type Letters { query: fuzzy.Query }
+
+fn Letters.new(word: Str) -> Letters { Letters { query: fuzzy.query(straightened(word)) } }
+
+fn Letters.score(self, field: Str) -> Int? {
+  // This runs on every field at every key, and most of them needn't be copied.
+  if field.is_ascii() { @query.score(field) } else { @query.score(straightened(field)) }
+}
+
+// A curly apostrophe has more bytes than a straight one, so each offset is moved back to the field.
+fn Letters.match_offsets(self, field: Str) -> List<Size> {
+  straight = straightened(field)
+  @query.match_offsets(straight).map(at => field.first_chars(straight[..at].char_count()).size)
+}
+
+fn straightened(text: Str) -> Text { text.replace("‘", "'").replace("’", "'") }
