@@ -1,8 +1,7 @@
 # Notes
 
 ## Open questions about the spec
-- **Is a site a gauge of its own?** The spec speaks of one stream, one gauge and one curve. So a file holds the gaugings of one gauge, and a site is where the flow was measured, such as a bridge or a cableway. All sites share the curve, and a datum shift applies to all of them. Keep each gauge in a file of its own.
-- **Which way does a shift go?** The millimetres are added to the recorded stages. If a reset staff reads 30 mm too low, enter 30.
+None.
 
 ## Rules that must always hold
 1. A datum shift moves every stage recorded on or after its date by exactly the millimetres that I gave, and leaves earlier stages alone.
@@ -14,6 +13,8 @@
 7. Ctrl-T toggles just the gaugings that are listed.
 8. No row with anything written in it is ever skipped in silence.
 9. A file that used to open gives me the same gaugings, selection, curve and deviations as before.
+10. A file holds one gauge, whose sites share the curve and every shift. A site is where the flow was measured, such as a bridge or a cableway.
+11. A shift's millimetres are added to the recorded stages. If a reset staff reads 30 mm too low, I enter 30.
 
 ## Other rules
 - The fit is least squares on the logarithm of the discharge, with every selected gauging weighted alike. The offset is a whole number of millimetres, from 1 mm to 100 m below the lowest selected stage.
