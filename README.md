@@ -33,7 +33,7 @@ These hold for every input, in any call that returns.
 - **Toggles.** A toggle changes the selection of that gauging and no other. Toggling it twice restores the selection and the curve.
 - **The curve** is always the one fitted to just the selected gaugings, at their current stages. A gauging's deviation is worked out from that curve and its current stage, by a formula that's only tested. Any curve rises, and its offset is below every selected stage. The fit complains of no flow just when a selected gauging has none, and of too few stages only when there are fewer than three different ones. That it's the best curve, and that the other two reasons for no curve are true, is only tested.
 - **Actions.** Toggling the row at the cursor, or all that were found, changes just those gaugings. A search changes no selection, shift or curve. The datum form adds the shift that was typed if its date and millimetres are valid, and otherwise changes nothing in the rating. It removes only the shift at its cursor. That each key runs its action, and that the cursor is on the highlighted row, are only tested.
-- **Searches** list just the gaugings that match what's typed, and no other action changes that list. What counts as a match, their order, and that none is listed twice, are only tested.
+- **Searches** list just the gaugings that match what's typed, and no other action changes that list. What counts as a match, including when a number belongs to a word, their order, and that none is listed twice, are only tested.
 - **Saved choices.** What's to be saved is exactly the shifts, the selected gaugings and any missing ones that are passed in, apart from those that are just like a row that's left out. A restored rating has exactly the gaugings and the shifts that it was given, and only saved gaugings are selected. Each saved gauging is selected again, or is reported missing if no row is left for it. Telling gaugings apart by their five values, carrying the missing ones to the next save, and that a save and a restore together give back the selection, are only tested.
 
 Writing out a flow or a deviation is also proved never to panic. That the digits are right is only tested.
@@ -41,7 +41,8 @@ Writing out a flow or a deviation is also proved never to panic. That the digits
 ## What's only tested
 - **The fit's arithmetic.** On up to 40 generated gaugings, a curve or a reason for none is compared with a plain scan of the offsets.
 - **The screen and keys.** Generated files and shifts are drawn at 80 columns, and each row's stage, shift, flow and deviation are read back. Generated keys move through a table that scrolls, beside a model. On a narrower screen, a value that's cut short is checked to end in an ellipsis.
-- **The files.** That covers reading the CSV and the JSON, when a save is made, and never overwriting another program's choices, with full disks, power cuts and two pickers at once.
+- **What a search matches.** Generated names, words and numbers are compared with a plain search, and curly apostrophes with straight ones.
+- **The files.** Generated sheets check that blank rows are skipped, that no other row is, and that a message has the right line. Tests also cover the rest of reading the CSV and the JSON, when a save is made, and never overwriting another program's choices, with full disks, power cuts and two pickers at once.
 - **The built program,** on 100,000 gaugings.
 
 ## What's checked at run time
