@@ -1,24 +1,30 @@
 # Notes
 
 ## Open questions about the spec
-None.
+- Above a break, should "the selected flows don't rise with the stage" count the flow at the break? For now it does, since the curve has to start there. So gaugings that rise, but lie well under that flow, have no curve. Gaugings that are level or fall, but lie above it, can have one, and its rms shows how well it fits.
 
 ## Rules that must always hold
 1. A datum shift moves every stage recorded on or after its date by exactly the millimetres that I gave, and leaves earlier stages alone.
-2. No fit runs with fewer than three selected gaugings.
+2. No fit runs with fewer than three selected gaugings in its segment.
 3. Toggling a gauging twice gives me back the selection that I had.
-4. Every deviation that I see comes from the current curve and the current stages.
-5. A gauging that I left out has no pull on the curve.
+4. Every deviation that I see comes from the current stages, and the current curve of that gauging's segment.
+5. A gauging that I left out has no pull on any curve.
 6. My field records are never changed.
 7. Ctrl-T toggles just the gaugings that are listed.
 8. No row with anything written in it is ever skipped in silence.
 9. A file that used to open gives me the same gaugings, selection, curve and deviations as before.
-10. A file holds one gauge, whose sites share the curve and every shift. A site is where the flow was measured, such as a bridge or a cableway.
+10. A file holds one gauge, whose sites share the curves, the breaks and every shift. A site is where the flow was measured, such as a bridge or a cableway.
 11. A shift's millimetres are added to the recorded stages. If a reset staff reads 30 mm too low, I enter 30.
+12. Neighbouring segments that have curves give the same flow at their break, so the rating never jumps or falls as the stage rises.
+13. A gauging has no pull on any segment below its own.
+14. With no breaks, including after I delete the last, the box, the table and what's printed show one curve, with no segment, range or rms.
+15. Breaks never change the selection or the search, and a datum shift never moves a break.
 
 ## Other rules
-- The fit is least squares on the logarithm of the discharge, with every selected gauging weighted alike. The offset is a whole number of millimetres, from 1 mm to 100 m below the lowest selected stage.
-- There's no curve, and the screen says why, if the selected gaugings have fewer than three different stages, include one with no flow, are best fitted by a curve that's level or falls with the stage, or fit best with the offset at the full 100 m.
+- The fit is least squares on the logarithm of the discharge, with every selected gauging weighted alike. The offset is a whole number of millimetres, from 1 mm to 100 m below the lowest selected stage. Above a break, it's that far below the break, and the curve is the best of those that start from the flow that the segment below gives there.
+- A segment has no curve, and the screen says why, if its selected gaugings have fewer than three different stages, include one with no flow, are best fitted by a curve that's level or falls with the stage, or fit best with the offset at the full 100 m. Every segment above it then says that the segment below has none, before any reason of its own.
+- A break is read like a stage in the CSV file, so `0.9`, `.900` and `0.9000` are the same break. One that isn't a number, is finer than a millimetre, is beyond ±1,000 km, is already there or would be the fourth is refused, with the reason.
+- An rms is taken from the deviations before they're rounded. It's shown to 0.1%, or as `>9999%`.
 - A deviation is (measured - curve) / curve, so a positive one means more water than the curve gives. A gauging at or below the offset shows "off curve".
 - The table shows each stage with its shifts applied, and their total beside it. Shifts add up, and may be entered in any order of dates.
 - A flow is shown to the litre, or to three significant figures, whichever shows more. No flow at all is 0.000. Any other under 0.0001 m³/s, or of a million or more, has three figures and an exponent, as in 4.12e-5, so that every row's numbers fit in 80 columns.
@@ -30,4 +36,5 @@ None.
 - A row is skipped if its cells are all empty or only spaces, however many it has, and even above the headings. Tabs, line breaks, and no-break or zero-width spaces count as spaces. A message's line number counts the skipped rows.
 - A discharge can't be negative. A recorded stage or a shift beyond ±1,000 km is refused, so that sums stay exact.
 - A saved selection knows a gauging by all five of its values. One that's since been edited or removed is left out of the fit, with a warning. It stays in the choices file until it's deleted there by hand, so opening the wrong CSV file loses nothing. The exception is a removed duplicate, which is forgotten if a row just like it is taken out of the fit.
+- A choices file names the breaks only while there are some. If they've been edited by hand, and aren't up to three different stages, lowest first, it can't be read.
 - A choices file that can't be read, or that another program has changed since it was read, is never overwritten. A failed save is shown and tried again. If it still fails at the end, the choices are printed, and the exit code is 1.
