@@ -3,10 +3,11 @@ fn points_of(pairs: [(Int, F64)]) -> List<Point> {
   pairs.map(((stage_mm, discharge)) => Point { stage: Metres.units(stage_mm), discharge })
 }
 
-fn fit_of(points: [Point]) -> Fit {
+fn fit_of(points: [Point], join: Join? = none) -> Fit {
   require points.size >= min_gaugings
+  require if join is some(start) { points.all(point => point.stage > start.stage) }
 
-  fit(points)
+  fit(points, join)
 }
 
 type OffsetMm = Int where -500_000 <= it <= 5_000_000
@@ -42,7 +43,8 @@ test "the offset may be anywhere short of 100 m below the lowest stage" {
 type Trial { misfit: F64, correlation: F64 }
 
 // This uses the textbook's formulas.
-fn plain_trial(points: [Point], offset_mm: Int) -> Trial {
+fn plain_trial(points: [Point], offset_mm: Int, join: Join?) -> Trial {
+  if join is some(start) { return joined_trial(points, offset_mm, start) }
   pairs = points.map(point => {
     (F64(point.stage.units - offset_mm).ln(), point.discharge.ln() - points[0].discharge.ln())
   })
@@ -58,21 +60,39 @@ fn plain_trial(points: [Point], offset_mm: Int) -> Trial {
   }
 }
 
-// Tries offsets from 1 mm to 100 m below the lowest stage, in that order, at most 0.2% apart.
-fn plain_trials(points: [Point]) -> List<Trial> {
-  lowest_mm = points.map(point => point.stage.units).min() else panic("there are points")
+// The join settles the scale, which leaves Q / Q₀ = ((h - offset) / (h₀ - offset))^n.
+fn joined_trial(points: [Point], offset_mm: Int, join: Join) -> Trial {
+  pairs = points.map(point => {
+    depths = F64(point.stage.units - offset_mm) / F64(join.stage.units - offset_mm)
+    (depths.ln(), point.discharge.ln() - join.ln_flow)
+  })
+
+  xx = pairs.sum(((x, _)) => x * x)
+  xy = pairs.sum(((x, y)) => x * y)
+  yy = pairs.sum(((_, y)) => y * y)
+  Trial {
+    misfit: yy - xy * xy / xx,
+    correlation: if yy == 0.0 { 0.0 } else { xy / (xx * yy).sqrt() },
+  }
+}
+
+// Tries offsets from 1 mm to 100 m below the join or the lowest stage, in that order, at most 0.2%
+// apart.
+fn plain_trials(points: [Point], join: Join?) -> List<Trial> {
+  lowest = points.map(point => point.stage).min() else panic("there are points")
+  lowest_mm = (join?.stage else lowest).units
   var trials = List<Trial>(), depth_mm = 1
   while depth_mm < 100_000 {
-    trials.push(plain_trial(points, lowest_mm - depth_mm))
+    trials.push(plain_trial(points, lowest_mm - depth_mm, join))
     depth_mm += depth_mm / 500 + 1
   }
 
-  trials + [plain_trial(points, lowest_mm - 100_000)]
+  trials + [plain_trial(points, lowest_mm - 100_000, join)]
 }
 
 // Whether the fit gives a curve or a reason, this checks it against the trials.
-fn expect_true_answer(points: [Point]) {
-  answer = fit_of(points)
+fn expect_true_answer(points: [Point], join: Join? = none) {
+  answer = fit_of(points, join)
   if points.any(point => point.discharge == 0.0) {
     expect answer == :no_curve(:zero_flow)
     return
@@ -85,12 +105,17 @@ fn expect_true_answer(points: [Point]) {
     return
   }
 
-  trials = plain_trials(points)
+  trials = plain_trials(points, join)
   least = trials.map(trial => trial.misfit).min() else panic("there are trials")
   match answer {
     :fitted(curve) => {
       expect misfit_of(curve, points) <= least + 1e-6
-      expect plain_trial(points, curve.offset.units).correlation > 1e-10
+      expect plain_trial(points, curve.offset.units, join).correlation > 1e-10
+      if join is some(start) {
+        expect (
+          F64(start.stage - curve.offset).ln() * curve.exponent + curve.ln_scale - start.ln_flow
+        ).abs() < 1e-9
+      }
     }
     :no_curve(:not_rising) => {
       expect trials.any(trial => trial.correlation < 1e-8 and trial.misfit <= least + 1e-6)
@@ -216,4 +241,62 @@ test "a deviation is the measured flow less the curve's, as a percentage of the 
   deviations = points_of([(2200, 50.0), (1200, 8.0), (1200, 0.0), (200, 1.0), (100, 1.0)])
     .map(point => curve.deviation(point).map(percent => percent.to_fixed(3)) else "none")
   expect deviations.join(" ") == "25.000 -20.000 -100.000 none none"
+}
+
+test "gaugings on a power curve through the join give back that curve" (
+  offset_mm: OffsetMm,
+  depth_mm: DepthMm,
+  steps: [StepMm; 3],
+  tenths: Tenths,
+) {
+  exponent = F64(tenths) / 10.0
+  depths = List.filled_by(4, at => depth_mm + steps[..at].sum())
+  points = points_of(depths.map(mm => (offset_mm + mm, 7.0 * (F64(mm) / 1000.0).pow(exponent))))
+  join = Join { stage: points[0].stage, ln_flow: points[0].discharge.ln() }
+  :fitted(curve) = fit_of(points[1..], join) else panic("there's no curve")
+  expect curve.offset.units == offset_mm
+  expect (curve.exponent - exponent).abs() < 1e-6 and (curve.ln_scale.exp() - 7.0).abs() < 1e-6
+}
+
+test "a joined curve's offset may be anywhere short of 100 m below the join" {
+  depth_mm = each(1, 60_000, 99_999, 100_000, 150_000)
+  points = points_of([5_000, 20_000, 50_000].map(mm => (mm, F64(mm + depth_mm).powi(2))))
+  answer = fit_of(points, Join { stage: 0, ln_flow: 2.0 * F64(depth_mm).ln() })
+  if depth_mm < 100_000 {
+    expect answer is :fitted(curve) and curve.offset.units == -depth_mm
+  } else {
+    expect answer == :no_curve(:unsettled_offset)
+  }
+}
+
+test "scattered gaugings above a join get the best curve through it, or a true reason" (
+  readings: [(StageMm, ErrorPercent); 40],
+  count: GaugingCount,
+  join_error: ErrorPercent,
+) {
+  ln_flow = (F64(149).pow(1.7) * F64(100 + join_error)).ln()
+  expect_true_answer(scattered(readings[..count]), Join { stage: -0.001, ln_flow })
+}
+
+test "gaugings that follow no curve from a join get the best one, or a true reason" (
+  readings: [(FewStages, FewFlows); 10],
+  count: FewCount,
+  step_mm: StepMm,
+  may_be_dry: Bool,
+  join_flow: FewFlows,
+) {
+  least_flow = if may_be_dry { 0 } else { 1 }
+  pairs = readings[..count].map(((steps, flow)) => ((steps + 1) * step_mm, F64(least_flow + flow)))
+  expect_true_answer(points_of(pairs), Join { stage: 0, ln_flow: F64(1 + join_flow).ln() })
+}
+
+test "whether flows rise is judged from the join" {
+  join = Join { stage: 0, ln_flow: F64(10).ln() }
+  expect fit_of(points_of([(100, 1.0), (200, 4.0), (300, 9.0)]), join) == :no_curve(:not_rising)
+  expect fit_of(points_of([(500, 20.2), (501, 20.1), (502, 20.0)]), join) is :fitted(_)
+}
+
+test "flows that stay at the join's don't rise, however that was rounded" {
+  join = Join { stage: 0, ln_flow: F64(10).ln() + each(-1e-12, -1e-15, 0.0, 1e-15) }
+  expect fit_of(points_of([(100, 10.0), (200, 10.0), (300, 10.0)]), join) == :no_curve(:not_rising)
 }
