@@ -23,7 +23,13 @@ pub data Join { stage: Metres, ln_flow: F64 }
 
 pub type Fit = fitted(Curve) | no_curve(Obstacle)
 
-pub type Obstacle = too_few_gaugings | too_few_stages | zero_flow | not_rising | unsettled_offset
+pub type Obstacle =
+  | too_few_gaugings
+  | too_few_stages
+  | zero_flow
+  | not_rising
+  | unsettled_offset
+  | none_below  // There's no curve below to start from.
 
 // Returns the percentage by which the measured flow is above the curve's, or none if the curve has
 // no flow at that stage.
@@ -47,7 +53,7 @@ pub fn fit(points: [Point], join: Join? = none) -> Fit {
     every point in points { point.stage > start.stage }
   }
 
-  claim result is not :no_curve(:too_few_gaugings)
+  claim result is not :no_curve(:too_few_gaugings | :none_below)
   claim (result is :no_curve(:zero_flow)) == points.any(point => point.discharge == 0.0)
   claim if result is :no_curve(:too_few_stages) { not has_three_stages(points) }
   claim if result is :fitted(_) { has_three_stages(points) }

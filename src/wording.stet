@@ -7,6 +7,7 @@ table advice(obstacle: Obstacle) -> Str {
   :zero_flow        => "take out the gaugings that have no flow"
   :not_rising       => "the selected flows don't rise with the stage"
   :unsettled_offset => "these gaugings don't settle the offset, so try a wider range"
+  :none_below       => "the segment below has none"
 }
 
 pub fn fit(outcome: Fit) -> Text {
