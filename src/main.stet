@@ -85,7 +85,13 @@ fn run(options: Options) -> ui.Ending {
   }
 
   save_or_print(options.choices.path(), edit state)
-  if ending is :quit { Console.print(wording.fit(state.app.rating.fit)) }
+  if ending is :quit {
+    rating = state.app.rating
+    for index, segment in rating.segments {
+      Console.print(wording.segment(segment, index, rating.breaks))
+    }
+  }
+
   ending
 }
 

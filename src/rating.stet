@@ -1,26 +1,32 @@
-// A gauge's gaugings, which of them are selected, its datum shifts, and the curve that follows from
-// those. A gauging is named by its index, which never changes.
+// A gauge's gaugings, which of them are selected, its datum shifts and breaks, and the curves that
+// follow from those. A gauging is named by its index, which never changes.
 import time
-import ./curve { Fit, Point }
+import ./curve { Point }
 import ./datum { Shift }
-import ./gauging { Gauging, Metres }
+import ./gauging { Gauging, Metres, RecordedStage }
+import ./segments { Breaks, Segment }
 
 pub type Rating {
   pub readonly gaugings: Frozen<List<Gauging>>,
   pub readonly selected: List<Bool>,
   pub readonly shifts: List<Shift>,
-  pub readonly fit: Fit,
+  pub readonly breaks: Breaks,
+  pub readonly segments: List<Segment>,
 }
   claim @selected.size == @gaugings.size
-  // The curve is never out of date.
-  claim identical(@fit, fit_selected(@gaugings, @selected, @shifts))
+  claim @segments.size == @breaks.size + 1
+  // The curves are never out of date.
+  claim identical(@segments, fit_selected(@gaugings, @selected, @shifts, @breaks))
   // There's no curve with fewer than three selected gaugings.
-  claim if @selected.count(is_selected => is_selected) < 3 { @fit is :no_curve(:too_few_gaugings) }
+  claim if @selected.count(is_selected => is_selected) < 3 {
+    @segments[0].fit is :no_curve(:too_few_gaugings)
+      and every segment in @segments { segment.fit is :no_curve(_) }
+  }
 
-// Starts with nothing selected, and no shifts.
+// Starts with nothing selected, and no shifts or breaks.
 pub fn Rating.new(take gaugings: List<Gauging>) -> Rating {
   claim identical(result.gaugings.value, old gaugings)
-  claim not result.selected.has(true) and result.shifts.is_empty()
+  claim not result.selected.has(true) and result.shifts.is_empty() and result.breaks.is_empty()
 
   selected = List.filled(gaugings.size, false)
   Rating.with_choices(gaugings, selected, [])
@@ -30,13 +36,16 @@ pub fn Rating.with_choices(
   take gaugings: List<Gauging>,
   take selected: List<Bool>,
   take shifts: List<Shift>,
+  take breaks: Breaks = [],
 ) -> Rating {
   require selected.size == gaugings.size
   claim identical(result.gaugings.value, old gaugings)
-  claim result.selected == old selected and result.shifts == old shifts
+  claim result.selected == old selected
+    and result.shifts == old shifts
+    and result.breaks == old breaks
 
-  fit = fit_selected(gaugings, selected, shifts)
-  Rating { gaugings: Frozen.of(gaugings), selected, shifts, fit }
+  fitted = fit_selected(gaugings, selected, shifts, breaks)
+  Rating { gaugings: Frozen.of(gaugings), selected, shifts, breaks, segments: fitted }
 }
 
 pub fn Rating.selected_count(self) -> Size { @selected.count(is_selected => is_selected) }
@@ -55,11 +64,21 @@ spec fn total_shift(shifts: [Shift], date: time.Date) -> Int {
   shifts.sum(shift => if date < shift.from { 0 } else { shift.millimetres })
 }
 
-// This is worked out on each call, so there's nothing to go stale. It's none if there's no curve,
-// or the curve has no flow at this gauging's stage.
+// Returns the position in `segments` of the one that has this gauging, whether or not it's
+// selected.
+pub fn Rating.segment_of(self, index: Size) -> Size {
+  require index < @gaugings.size
+  claim result < @segments.size
+  claim every at, stage_break in @breaks { (@stage(index) <= stage_break) == (result <= at) }
+
+  segments.index_of(@stage(index), @breaks)
+}
+
+// This is worked out on each call, so there's nothing to go stale. It's none if the gauging's
+// segment has no curve, or that has no flow at this gauging's stage.
 pub fn Rating.deviation(self, index: Size) -> F64? {
   require index < @gaugings.size
-  claim match fit_selected(@gaugings, @selected, @shifts) {
+  claim match fit_selected(@gaugings, @selected, @shifts, @breaks)[@segment_of(index)].fit {
     :fitted(fresh) => identical(result, fresh.deviation(Point {
       stage: @stage(index),
       discharge: @gaugings[index].discharge,
@@ -67,13 +86,13 @@ pub fn Rating.deviation(self, index: Size) -> F64? {
     :no_curve(_) => result is none
   }
 
-  :fitted(current) = @fit else return none
+  :fitted(current) = @segments[@segment_of(index)].fit else return none
   current.deviation(Point { stage: @stage(index), discharge: @gaugings[index].discharge })
 }
 
 pub fn Rating.toggle(edit self, index: Size) {
   require index < @gaugings.size
-  claim identical(@gaugings, old @gaugings) and @shifts == old @shifts
+  claim identical(@gaugings, old @gaugings) and @shifts == old @shifts and @breaks == old @breaks
   claim every at in 0..@selected.size { (@selected[at] != (old @selected)[at]) == (at == index) }
 
   @toggle_each(Set.of([index]))
@@ -81,18 +100,20 @@ pub fn Rating.toggle(edit self, index: Size) {
 
 // Toggles several gaugings with one refit.
 pub fn Rating.toggle_each(edit self, indexes: Set<Size>) {
-  claim identical(@gaugings, old @gaugings) and @shifts == old @shifts
+  claim identical(@gaugings, old @gaugings) and @shifts == old @shifts and @breaks == old @breaks
   claim every at in 0..@selected.size { (@selected[at] != (old @selected)[at]) == indexes.has(at) }
 
   for at in 0..@selected.size {
     if indexes.has(at) { @selected[at] = not @selected[at] }
   }
 
-  @fit = fit_selected(@gaugings, @selected, @shifts)
+  @segments = fit_selected(@gaugings, @selected, @shifts, @breaks)
 }
 
 pub fn Rating.add_shift(edit self, shift: Shift) {
-  claim identical(@gaugings, old @gaugings) and @selected == old @selected
+  claim identical(@gaugings, old @gaugings)
+    and @selected == old @selected
+    and @breaks == old @breaks
   claim @shifts == old @shifts + [shift]
   claim every at, gauging in @gaugings {
     @stage(at).units - (old self).stage(at).units
@@ -100,13 +121,15 @@ pub fn Rating.add_shift(edit self, shift: Shift) {
   }
 
   @shifts.push(shift)
-  @fit = fit_selected(@gaugings, @selected, @shifts)
+  @segments = fit_selected(@gaugings, @selected, @shifts, @breaks)
 }
 
 // Takes back the shift at this position in `shifts`.
 pub fn Rating.remove_shift(edit self, position: Size) {
   require position < @shifts.size
-  claim identical(@gaugings, old @gaugings) and @selected == old @selected
+  claim identical(@gaugings, old @gaugings)
+    and @selected == old @selected
+    and @breaks == old @breaks
   claim @shifts == (old @shifts)[..position] + (old @shifts)[position + 1..]
   claim every at, gauging in @gaugings {
     shift = (old @shifts)[position]
@@ -115,18 +138,40 @@ pub fn Rating.remove_shift(edit self, position: Size) {
   }
 
   _ = @shifts.remove(position)
-  @fit = fit_selected(@gaugings, @selected, @shifts)
+  @segments = fit_selected(@gaugings, @selected, @shifts, @breaks)
 }
 
-fn fit_selected(gaugings: [Gauging], selected: [Bool], shifts: [Shift]) -> Fit {
-  require selected.size == gaugings.size
-  claim if selected.count(is_selected => is_selected) >= 3 {
-    identical(result, curve.fit(selected_points(gaugings, selected, shifts)))
-  }
+pub fn Rating.add_break(edit self, stage: RecordedStage) {
+  proved require @breaks.size < segments.max_breaks and not @breaks.has(stage)
+  claim identical(self, Rating { ..old self, breaks: @breaks, segments: @segments })
+  claim @breaks.size == old @breaks.size + 1 and @breaks.has(stage)
+  claim every earlier in old @breaks { @breaks.has(earlier) }
 
-  points = selected_points(gaugings, selected, shifts)
-  if points.size < curve.min_gaugings { return :no_curve(:too_few_gaugings) }
-  curve.fit(points)
+  position = segments.index_of(stage, @breaks)
+  @breaks = Breaks(@breaks[..position] + [stage] + @breaks[position..])
+  @segments = fit_selected(@gaugings, @selected, @shifts, @breaks)
+}
+
+// Takes away the break at this position in `breaks`.
+pub fn Rating.remove_break(edit self, position: Size) {
+  require position < @breaks.size
+  claim identical(self, Rating { ..old self, breaks: @breaks, segments: @segments })
+  claim @breaks == (old @breaks)[..position] + (old @breaks)[position + 1..]
+
+  @breaks = Breaks(@breaks[..position] + @breaks[position + 1..])
+  @segments = fit_selected(@gaugings, @selected, @shifts, @breaks)
+}
+
+fn fit_selected(
+  gaugings: [Gauging],
+  selected: [Bool],
+  shifts: [Shift],
+  breaks: Breaks,
+) -> List<Segment> {
+  require selected.size == gaugings.size
+  claim identical(result, segments.fit(selected_points(gaugings, selected, shifts), breaks))
+
+  segments.fit(selected_points(gaugings, selected, shifts), breaks)
 }
 
 fn selected_points(gaugings: [Gauging], selected: [Bool], shifts: [Shift]) -> List<Point> {
@@ -163,5 +208,5 @@ pub fn toggling_twice_restores(rating: Rating, index: Size) -> ProofOnly<Bool> {
   var toggled = copy rating
   toggled.toggle(index)
   toggled.toggle(index)
-  proof_only(toggled.selected == rating.selected and identical(toggled.fit, rating.fit))
+  proof_only(toggled.selected == rating.selected and identical(toggled.segments, rating.segments))
 }

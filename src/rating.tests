@@ -1,4 +1,4 @@
-import ./helpers { day, sample_gaugings }
+import ./helpers { day, ford_gaugings, sample_gaugings }
 
 type SampleIndex = Int where 0 <= it < 5
 
@@ -9,9 +9,9 @@ fn sample_with(toggled: [Size]) -> Rating {
 }
 
 test "the third selected gauging brings a curve, and taking it out removes the curve" {
-  expect sample_with([0, 1]).fit == :no_curve(:too_few_gaugings)
-  expect sample_with([0, 1, 2]).fit is :fitted(_)
-  expect sample_with([0, 1, 2, 1]).fit == :no_curve(:too_few_gaugings)
+  expect sample_with([0, 1]).segments[0].fit == :no_curve(:too_few_gaugings)
+  expect sample_with([0, 1, 2]).segments[0].fit is :fitted(_)
+  expect sample_with([0, 1, 2, 1]).segments[0].fit == :no_curve(:too_few_gaugings)
   expect sample_with([0, 1, 2, 1]).deviation(0) is none
 }
 
@@ -36,7 +36,7 @@ test "a gauging that's left out has no pull on the curve" (other: Gauging) {
   gaugings[3] = other
   var rating = Rating.new(gaugings)
   for index in [0, 1, 2, 4] { rating.toggle(index) }
-  expect rating.fit == sample_with([0, 1, 2, 4]).fit
+  expect rating.segments == sample_with([0, 1, 2, 4]).segments
 }
 
 fn stages_of(rating: Rating) -> Text {
@@ -71,17 +71,47 @@ test "a shift that makes up for a reset staff brings back the true curve" {
   for edit gauging in gaugings[2..] { gauging.stage -= 0.045 }
   var rating = Rating.new(gaugings)
   for index in 0..4 { rating.toggle(index) }
-  expect rating.fit != sample_with([0, 1, 2, 3]).fit
+  expect rating.segments != sample_with([0, 1, 2, 3]).segments
   rating.add_shift(Shift { from: day("2024-10-01"), millimetres: 45 })
-  expect rating.fit == sample_with([0, 1, 2, 3]).fit
+  expect rating.segments == sample_with([0, 1, 2, 3]).segments
 }
 
 test "shifting every stage moves only the offset" (millimetres: datum.ShiftMillimetres) {
   before = sample_with([0, 1, 2, 4])
   var after = copy before
   after.add_shift(Shift { from: day("2000-01-01"), millimetres })
-  (:fitted(old_curve), :fitted(new_curve)) = (before.fit, after.fit) else panic("there's no curve")
+  (:fitted(old_curve), :fitted(new_curve)) =
+    (before.segments[0].fit, after.segments[0].fit) else panic("there's no curve")
   expect new_curve
     == curve.Curve { ..old_curve, offset: old_curve.offset + Metres.units(millimetres) }
   for at in 0..5 { expect after.deviation(at) == before.deviation(at) }
+}
+
+fn ford_with(breaks: Breaks) -> Rating {
+  Rating.with_choices(ford_gaugings(), List.filled_by(11, at => at < 10), [], breaks)
+}
+
+test "breaks are kept lowest first, and taking them all away brings back the one curve" {
+  stages: List<RecordedStage> = each([-1, 0.9, 2.2], [2.2, 0.9, -1], [2.2, -1, 0.9])
+  var rating = ford_with([])
+  for stage in stages {
+    if rating.breaks.size < 3 and not rating.breaks.has(stage) { rating.add_break(stage) }
+  }
+
+  expect rating == ford_with([-1, 0.9, 2.2])
+  rating.remove_break(0)
+  expect rating == ford_with([0.9, 2.2])
+  rating.remove_break(1)
+  rating.remove_break(0)
+  expect rating == ford_with([])
+}
+
+test "a shift carries a gauging across a break, and leaves the break where it is" {
+  (millimetres, segment, counts) =
+    each((20, 0, [5, 3, 3]), (21, 1, [4, 4, 3]), (1321, 2, [4, 3, 4]))
+  var rating = ford_with([0.9, 2.2])
+  rating.toggle(10)
+  rating.add_shift(Shift { from: day("2025-01-01"), millimetres })
+  expect rating.segment_of(10) == segment and rating.breaks == [0.9, 2.2]
+  expect rating.segments.map(own => Int(own.selected_count)) == counts
 }

@@ -51,9 +51,16 @@ fn key_help() {
 }
 
 fn curve_panel(rating: Rating) {
-  style = if rating.fit is :fitted(_) { Style { bold: true } } else { Style { color: :yellow } }
   ui.panel("Rating curve: {rating.selected_count()} of {rating.gaugings.size} selected", () => {
-    ui.text(wording.fit(rating.fit), style: style)
+    for index, segment in rating.segments {
+      style = if segment.fit is :fitted(_) {
+        Style { bold: true }
+      } else {
+        Style { color: :yellow }
+      }
+
+      ui.text(wording.segment(segment, index, rating.breaks), style: style)
+    }
   })
 }
 
@@ -137,5 +144,5 @@ fn shift_text(millimetres: Int) -> Text {
 
 fn deviation_text(rating: Rating, index: Size) -> Text {
   if rating.deviation(index) is some(percent) { return wording.deviation(percent) }
-  if rating.fit is :fitted(_) { "off curve" } else { "-" }
+  if rating.segments[rating.segment_of(index)].fit is :fitted(_) { "off curve" } else { "-" }
 }

@@ -1,5 +1,6 @@
 // How curves and numbers are written for the user.
 import ./curve { Curve, Fit, Obstacle }
+import ./segments { Breaks, Segment }
 
 table advice(obstacle: Obstacle) -> Str {
   :too_few_gaugings => "select at least three gaugings"
@@ -10,7 +11,27 @@ table advice(obstacle: Obstacle) -> Str {
   :none_below       => "the segment below has none"
 }
 
-pub fn fit(outcome: Fit) -> Text {
+// Returns a segment's line. If there are no breaks, that's just the equation or the reason for
+// none.
+pub fn segment(own: Segment, index: Size, breaks: Breaks) -> Text {
+  require index <= breaks.size
+
+  if breaks.is_empty() { return fit(own.fit) }
+  line = "{index + 1}: {range(index, breaks)}, {own.selected_count} selected, {fit(own.fit)}"
+  if own.rms is some(percent) { "{line}, rms {rms(percent)}" } else { line }
+}
+
+fn range(index: Size, breaks: Breaks) -> Text {
+  if index == 0 { return "up to {breaks[0]} m" }
+  if index == breaks.size { return "above {breaks[index - 1]} m" }
+  "{breaks[index - 1]} to {breaks[index]} m"
+}
+
+fn rms(percent: F64) -> Text {
+  if percent > 9999.0 { ">9999%" } else { "{percent.to_fixed(1)}%" }
+}
+
+fn fit(outcome: Fit) -> Text {
   match outcome {
     :fitted(current) => equation(current)
     :no_curve(obstacle) => "No curve: {advice(obstacle)}"

@@ -53,3 +53,21 @@ test "a flow that would take many digits gets an exponent" {
   expect [0.0000412, 1e-300, 5e-324, 999_999.5, 1e6, 9.999e20].map(discharge).join(" ")
     == "4.12e-5 1.00e-300 4.94e-324 999999.500 1.00e6 1.00e21"
 }
+
+test "a segment's line has its number, range, count and equation" {
+  own = Segment {
+    selected_count: 7,
+    fit: :fitted(Curve { ln_scale: 0.0, offset: -2, exponent: 1.5 }),
+    rms: 1.26,
+  }
+
+  rest = "7 selected, Q = 1.0000 × (h + 2.000)^1.5000, rms 1.3%"
+  expect segment(own, 0, [-0.5, 0]) == "1: up to -0.500 m, {rest}"
+  expect segment(own, 1, [-0.5, 0]) == "2: -0.500 to 0.000 m, {rest}"
+  expect segment(own, 2, [-0.5, 0]) == "3: above 0.000 m, {rest}"
+  expect segment(own, 0, []) == "Q = 1.0000 × (h + 2.000)^1.5000"
+}
+
+test "an rms is written out up to 9999%" {
+  expect [0.0, 9999.0, 9999.1, F64.infinity()].map(rms).join(" ") == "0.0% 9999.0% >9999% >9999%"
+}
