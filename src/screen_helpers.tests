@@ -35,3 +35,10 @@ pub fn rows_of(frame: Frame) -> List<Text> {
     .filter(line => line.starts_with("["))
     .map(line => squeezed(line.trim_suffix("┃")))
 }
+
+// Returns the lines inside the box at the top.
+pub fn box_of(frame: Frame) -> List<Text> {
+  lines = frame.text().lines().map(line => Text(line))
+  end = lines.find_where(line => line.starts_with("╰")) else panic("there's no box")
+  lines[1..end].map(line => squeezed(line.replace("│", "")))
+}

@@ -4,10 +4,12 @@ import extra/term_ui as ui
 import ./app { App }
 import ./curve { Fit, Point }
 import ./datum { Shift }
-import ./gauging { Gauging, Metres }
-import ./helpers { day, sample_gaugings }
+import ./gauging { Gauging, Metres, RecordedStage }
+import ./helpers { day, ford_gaugings, sample_gaugings }
+import ./wording
 import ./rating { Rating }
-import ./screen_helpers { page_down, render, rows_of }
+import ./screen_helpers { box_of, page_down, render, rows_of }
+import ./segments { Breaks }
 
 type Row { gauging: Gauging, is_selected: Bool }
 
@@ -26,7 +28,8 @@ fn csv_of(rows: [Row]) -> Text {
 // Pages through the whole table on a screen of 80 columns, and returns each row once.
 fn drawn_rows(take rating: Rating) -> List<Text> {
   count = rating.gaugings.size
-  var app = App.new(rating), session = ui.Session.new((80, 14))
+  lines = 14 + 3 * rating.breaks.size
+  var app = App.new(rating), session = ui.Session.new((80, lines))
   var rows = rows_of(render(edit session, edit app))
   while rows.size < count {
     session.send_keys(page_down)
@@ -67,13 +70,48 @@ fn is_deviation(shown: Str, fit: Fit, point: Point) -> Bool {
   shown.strip_suffix("%")?.to_float() is some(number) and (number - percent).abs() <= 0.050_001
 }
 
-fn expect_drawn(in_file: [Row], shifts: [Shift]) {
+// Returns the fit of each segment, lowest first.
+fn plain_fits(chosen: [Point], breaks: [RecordedStage]) -> List<Fit> {
+  lowest = chosen.filter(point => breaks.all(stage => point.stage <= stage))
+  var fits: List<Fit> = [
+    if lowest.size >= 3 { curve.fit(lowest) } else { :no_curve(:too_few_gaugings) },
+  ]
+  for at, stage in breaks {
+    :fitted(below) = fits[at] else {
+      fits.push(:no_curve(:none_below))
+      continue
+    }
+
+    ln_flow = below.ln_scale + below.exponent * F64(stage - below.offset).ln()
+    own = chosen.filter(
+      point => point.stage > stage and breaks[at + 1..].all(top => point.stage <= top)
+    )
+    fits.push(
+      if own.size >= 3 {
+        curve.fit(own, curve.Join { stage, ln_flow })
+      } else {
+        :no_curve(:too_few_gaugings)
+      }
+    )
+  }
+
+  fits
+}
+
+fn breaks_from(stages: [RecordedStage]) -> Breaks {
+  var rising = stages.first_items(3).sorted()
+  rising.dedup()
+  Breaks(rising)
+}
+
+fn expect_drawn(in_file: [Row], shifts: [Shift], breaks: Breaks = []) {
   rows = in_file.sorted_by(row => row.gauging.date)
   chosen = rows.filter(row => row.is_selected).map(row => point_of(row.gauging, shifts))
-  fit: Fit = if chosen.size >= 3 { curve.fit(chosen) } else { :no_curve(:too_few_gaugings) }
+  fits = plain_fits(chosen, breaks)
 
   gaugings = gauging.from_csv(csv_of(in_file)) catch e { panic("the file was refused: {e}") }
-  drawn = drawn_rows(Rating.with_choices(gaugings, rows.map(row => row.is_selected), shifts))
+  drawn =
+    drawn_rows(Rating.with_choices(gaugings, rows.map(row => row.is_selected), shifts, breaks))
   expect drawn.size == rows.size
   for at, row in rows {
     expect drawn[at].starts_with(
@@ -82,11 +120,14 @@ fn expect_drawn(in_file: [Row], shifts: [Shift]) {
 
     // The names may have any number of words, so the numbers are read from the right.
     line = drawn[at].replace("off curve", "off-curve")
-    [.., before_shift, before_flow, flow, deviation] = line.words().list() else {
+    point = point_of(row.gauging, shifts)
+    segment = breaks.count(stage => stage < point.stage)
+    var words = line.words().list()
+    if not breaks.is_empty() { expect words.remove(words.size - 2) == "{segment + 1}" }
+    [.., before_shift, before_flow, flow, deviation] = words else {
       panic("a row is cut short: {line}")
     }
 
-    point = point_of(row.gauging, shifts)
     millimetres = shift_mm(row.gauging, shifts)
     if millimetres == 0 {
       expect before_flow == "{point.stage}"
@@ -96,7 +137,7 @@ fn expect_drawn(in_file: [Row], shifts: [Shift]) {
     }
 
     expect is_flow(flow, point.discharge)
-    expect is_deviation(deviation, fit, point)
+    expect is_deviation(deviation, fits[segment], point)
   }
 }
 
@@ -104,8 +145,10 @@ test "any file that's accepted is drawn with the right numbers" (
   first: Row,
   others: List<Row>,
   shifts: List<Shift>,
+  stages: List<RecordedStage>,
 ) {
   expect_drawn([first] + others, shifts)
+  expect_drawn([first] + others, shifts, breaks_from(stages))
 }
 
 type Reading { day: DayOfRecord, stage_mm: StageMm, error: ErrorPercent, is_selected: Bool }
@@ -138,15 +181,54 @@ test "every row of a long record has its own stage, flow and deviation" (
   }))
 }
 
+type Nudge = Int where -1 <= it <= 1
+
+// The gaugings are 10 cm apart and nearly all selected, so most segments have a curve. Each break
+// is at a recorded stage, or a millimetre from one.
+test "every row of a rating in segments has its own segment and deviation" (
+  readings: [(DayOfRecord, ErrorPercent); 30],
+  left_out: [DayOfRecord; 2],
+  reset: (DayOfRecord, SmallShift),
+  places: List<(DayOfRecord, Nudge)>,
+) {
+  rows = List.filled_by(30, at => Row {
+    gauging: Gauging {
+      site: "Weir",
+      party: "Reid",
+      date: date_of(readings[at].0),
+      stage: Metres.units(100 * at),
+      discharge: F64(100 * at + 150).pow(1.7) * F64(300 + readings[at].1) / 1e6,
+    },
+    is_selected: not left_out.has(readings[at].0),
+  })
+
+  stages = places.map(((step, nudge)) => RecordedStage(Metres.units(500 + 100 * step + nudge)))
+  expect_drawn(rows, [Shift { from: date_of(reset.0), millimetres: reset.1 }], breaks_from(stages))
+}
+
 test "a flow of any size leaves room for the other numbers, even at their widest" {
   discharge = each(5e-324, 1e-300, 1e-40, 0.000_099_99, 999_999.999_9, 1e40, F64.max_value())
   var rows = sample_gaugings().map(gauging => Row { gauging, is_selected: true })
   extreme = Gauging { ..rows[0].gauging, site: "東京\n".repeat(50), stage: -1_000_000, discharge }
   rows.push(Row { gauging: extreme, is_selected: false })
-  expect_drawn(rows, List.filled(10, Shift {
-    from: day("0000-01-01"),
-    millimetres: -1_000_000_000,
-  }))
+  shifts = List.filled(10, Shift { from: day("0000-01-01"), millimetres: -1_000_000_000 })
+  expect_drawn(rows, shifts)
+  expect_drawn(rows, shifts, [-1_000_000, 0, 1_000_000])
+}
+
+test "a line of the box that's too long wraps, and nothing is cut" {
+  var rating = Rating.with_choices(
+    ford_gaugings(),
+    List.filled(11, true),
+    [],
+    [-999_999.1, -999_997.8, 1_000_000],
+  )
+  rating.add_shift(Shift { from: day("2000-01-01"), millimetres: -1_000_000_000 })
+  whole = List.filled_by(4, at => wording.segment(rating.segments[at], Size(at), rating.breaks))
+  expect whole[..3].all(line => line.char_count() > 80)
+
+  var app = App.new(rating), session = ui.Session.new((each(40, 60, 80), 24))
+  expect box_of(render(edit session, edit app)).join(" ") == whole.join(" ")
 }
 
 // Returns the cells of each row, which are made to be one word each.

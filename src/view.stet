@@ -15,6 +15,7 @@ table Column | title: Str  | width: ui.Length | align: ui.Align {
   stage      | "Stage m"   | :fit             | :right
   shift      | "Shift"     | :fit             | :right
   discharge  | "Flow m³/s" | :fit             | :right
+  segment    | "Seg"       | :fit             | :right
   deviation  | "Deviation" | :fit             | :right
 }
 
@@ -88,7 +89,8 @@ fn search_line(edit app: App) {
 }
 
 fn gauging_table(edit app: App) {
-  headings = Column.all.map(column => ui.TableColumn {
+  columns = Column.all.filter(column => column is not :segment or not app.rating.breaks.is_empty())
+  headings = columns.map(column => ui.TableColumn {
     title: column.title,
     width: column.width,
     align: column.align,
@@ -100,7 +102,7 @@ fn gauging_table(edit app: App) {
     app.found.size,
     app.cursor,
     takes_focus: false,
-    (row, at) => { cell(app.rating, app.found[row], Column.all[at], app.query) },
+    (row, at) => { cell(app.rating, app.found[row], columns[at], app.query) },
   )
 }
 
@@ -134,6 +136,7 @@ fn cell_text(rating: Rating, index: Size, column: Column) -> Text {
     :stage => "{rating.stage(index)}"
     :shift => shift_text((rating.stage(index) - gauging.stage).units)
     :discharge => wording.discharge(gauging.discharge)
+    :segment => "{rating.segment_of(index) + 1}"
     :deviation => deviation_text(rating, index)
   }
 }
