@@ -4,10 +4,16 @@ import time
 import ./datum { Shift }
 import ./gauging { Gauging }
 import ./rating { Rating }
+import ./segments { Breaks }
 
 // A gauging is saved as it was recorded, and not by its position, so rows can be added to the CSV
 // file or moved in it without changing what's selected.
-pub data Choices { selected: List<Gauging>, datum_shifts: List<Shift> }
+pub data Choices {
+  selected: List<Gauging>,
+  datum_shifts: List<Shift>,
+  // This is none if there are no breaks, so that the file doesn't name them.
+  breaks: Breaks? = none,
+}
 
 pub Choices is Json { is_saved = true }
 
@@ -17,7 +23,7 @@ pub data Restored { rating: Rating, missing: List<Gauging> }
 // The missing gaugings stay selected, so that opening the wrong CSV file can't erase a selection.
 // But one that's the duplicate of an unselected row would select that row in the next session.
 pub fn Choices.of(rating: Rating, missing: [Gauging]) -> Choices {
-  claim result.datum_shifts == rating.shifts
+  claim result.datum_shifts == rating.shifts and (result.breaks else []) == rating.breaks
   claim identical(
     result.selected[rating.selected_count()..],
     missing.filter(lost => not has_unselected_row(rating, lost)),
@@ -55,7 +61,8 @@ pub fn Choices.of(rating: Rating, missing: [Gauging]) -> Choices {
   }
 
   selected.extend(missing.filter(lost => not left_out.has(identity(lost))))
-  Choices { selected, datum_shifts: rating.shifts }
+  breaks = if rating.breaks.is_empty() { none } else { some(rating.breaks) }
+  Choices { selected, datum_shifts: rating.shifts, breaks }
 }
 
 spec fn has_unselected_row(rating: Rating, gauging: Gauging) -> Bool {
@@ -66,7 +73,7 @@ spec fn has_unselected_row(rating: Rating, gauging: Gauging) -> Bool {
 
 pub fn Choices.restore(self, take gaugings: List<Gauging>) -> Restored {
   claim identical(result.rating.gaugings.value, old gaugings)
-  claim result.rating.shifts == @datum_shifts
+  claim result.rating.shifts == @datum_shifts and result.rating.breaks == (@breaks else [])
 
   // Only a gauging that was saved is selected.
   claim every at, gauging in old gaugings {
@@ -123,7 +130,10 @@ pub fn Choices.restore(self, take gaugings: List<Gauging>) -> Restored {
     }
   }
 
-  Restored { rating: Rating.with_choices(gaugings, selected, @datum_shifts), missing }
+  Restored {
+    rating: Rating.with_choices(gaugings, selected, @datum_shifts, @breaks else []),
+    missing,
+  }
 }
 
 spec fn is_accounted_for(

@@ -56,3 +56,36 @@ test "a row that differs in any one value isn't taken for the saved gauging" {
 test "other JSON isn't taken for empty choices" {
   expect Choices.from_json(each("", `{}`, `{"name":"x"}`)) fails json.Error { .. }
 }
+
+test "saved choices bring back the breaks" (breaks: Breaks) {
+  before = Rating.with_choices(sample_gaugings(), List.filled(5, true), [], breaks)
+  expect Choices.from_json(Choices.of(before, []).to_json()).restore(sample_gaugings()).rating
+    == before
+}
+
+test "a file from before there were breaks opens with none, and is written as it was" {
+  earlier = """
+    \{
+      "selected": [],
+      "datum_shifts": [
+        \{
+          "from": "2025-01-01",
+          "millimetres": 60
+        }
+      ]
+    }
+    """
+  rating = Choices.from_json(earlier).restore(sample_gaugings()).rating
+  expect rating.breaks.is_empty() and Choices.of(rating, []).to_json() == "{earlier}\n"
+}
+
+fn json_with_breaks(stages: Str) -> Text {
+  `{"selected":[],"datum_shifts":[],"breaks":[STAGES]}`.replace("STAGES", stages)
+}
+
+test "a file with breaks that couldn't have been entered is refused" {
+  expect Choices.from_json(json_with_breaks("-1,0,1.001")).breaks is some(breaks)
+    and breaks.size == 3
+  stages = each("1,2,3,4", "2,1", "1,1", "1.2345", "1000000.001")
+  expect Choices.from_json(json_with_breaks(stages)) fails json.Error { .. }
+}

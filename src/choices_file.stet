@@ -4,6 +4,7 @@ import ./choices { Choices }
 import ./datum { Shift }
 import ./gauging { Gauging }
 import ./rating { Rating }
+import ./segments { Breaks }
 
 pub type ChoicesFile {
   // The selected gaugings that the CSV file no longer lists.
@@ -14,6 +15,7 @@ pub type ChoicesFile {
   unconfirmed: List<u8>? = none,
   saved_selected: List<Bool>,
   saved_shifts: List<Shift>,
+  saved_breaks: Breaks,
 }
 
 pub data ChangedElsewhere {}
@@ -39,6 +41,7 @@ pub fn open(path: Path, take gaugings: List<Gauging>) -> (ChoicesFile, Rating) {
     contents,
     saved_selected: rating.selected,
     saved_shifts: rating.shifts,
+    saved_breaks: rating.breaks,
   }
 
   (file, rating)
@@ -49,7 +52,10 @@ fn read_if_present(path: Path) -> List<u8>? {
 }
 
 pub fn ChoicesFile.is_behind(self, rating: Rating) -> Bool {
-  @unconfirmed is not none or @saved_selected != rating.selected or @saved_shifts != rating.shifts
+  @unconfirmed is not none
+    or @saved_selected != rating.selected
+    or @saved_shifts != rating.shifts
+    or @saved_breaks != rating.breaks
 }
 
 pub fn ChoicesFile.json_for(self, rating: Rating) -> Text { Choices.of(rating, @missing).to_json() }
@@ -68,5 +74,5 @@ pub fn ChoicesFile.save(edit self, path: Path, rating: Rating) {
   })
 
   (@contents, @unconfirmed) = (wanted, none)
-  (@saved_selected, @saved_shifts) = (rating.selected, rating.shifts)
+  (@saved_selected, @saved_shifts, @saved_breaks) = (rating.selected, rating.shifts, rating.breaks)
 }

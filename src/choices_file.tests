@@ -34,7 +34,14 @@ test "of three saves at once, just one succeeds, and the file holds that one" {
   expect open("choices.json", sample_gaugings()).1.selected[..3] == were_saved
 }
 
-type Step = toggle(SampleIndex) | shift(FewMillimetres) | remove_shift | save | reopen
+type Step =
+  | toggle(SampleIndex)
+  | shift(FewMillimetres)
+  | remove_shift
+  | toggle_break(FewMillimetres)
+  | save
+  | reopen
+
 type SampleIndex = Int where 0 <= it < 5
 type FewMillimetres = Int where 1 <= it <= 2
 
@@ -47,6 +54,14 @@ test "the file is behind just when the next session would start differently" (st
       :toggle(index) => rating.toggle(index)
       :shift(millimetres) => rating.add_shift(Shift { from: day("2025-01-01"), millimetres })
       :remove_shift => if not rating.shifts.is_empty() { rating.remove_shift(0) }
+      :toggle_break(millimetres) => {
+        stage = gauging.RecordedStage(gauging.Metres.units(millimetres))
+        if rating.breaks.find(stage) is some(at) {
+          rating.remove_break(Size(at))
+        } else if rating.breaks.size < 3 {
+          rating.add_break(stage)
+        }
+      }
       :save => {
         file.save("choices.json", rating)
         last_saved = rating

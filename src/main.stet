@@ -15,7 +15,7 @@ import ./wording
 // Picks the gaugings that a rating curve is fitted to.
 data Options {
   gaugings: cli.File,  // a CSV file with the columns site, party, date, stage and discharge
-  choices: cli.File,   // a JSON file for the selection and the datum shifts, made if it's missing
+  choices: cli.File,   // a JSON file for the selection, shifts and breaks, made if it's missing
 }
 
 Options is cli.Cli { gaugings as "GAUGINGS", choices as "CHOICES" }
