@@ -1,8 +1,10 @@
 // The state of the picker, and what the user can do to it. There are no ports here.
 import time
 import ./datum { Shift, ShiftMillimetres }
+import ./gauging { Metres, RecordedStage }
 import ./rating { Rating }
 import ./search { Query }
+import ./segments { Breaks }
 
 pub data App {
   rating: Rating,
@@ -15,6 +17,8 @@ pub data App {
   cursor: Size = 0,
   // This is none unless the datum dialog is open.
   datum_form: DatumForm? = none,
+  // This is none unless the break dialog is open.
+  break_form: BreakForm? = none,
   // How many of the saved selection's gaugings the CSV file no longer lists.
   missing_count: Size = 0,
   // Why the latest choices aren't saved.
@@ -33,6 +37,21 @@ pub table Mistake | message: Str {
   bad_date        | "Write the date as YYYY-MM-DD."
   bad_millimetres | "Write whole millimetres, such as 30 or -12."
   huge_shift      | "That shift is too large."
+}
+
+pub data BreakForm {
+  stage: Text = "",
+  mistake: BreakMistake? = none,
+  // The highlighted one of the existing breaks.
+  cursor: Size = 0,
+}
+
+pub table BreakMistake | message: Str {
+  not_a_number         | "Write a number of metres, such as 0.9."
+  too_precise          | "Write three decimal places at most."
+  huge_stage           | "That stage is beyond ±1,000 km."
+  repeated             | "That break is already there."
+  too_many             | "There may be three breaks at most."
 }
 
 pub fn App.new(take rating: Rating) -> App {
@@ -61,7 +80,9 @@ pub fn App.search(edit self, typed: Str) {
 
 pub fn App.toggle_highlighted(edit self) {
   claim identical(self, App { ..old self, rating: @rating })
-  claim identical(@rating.gaugings, old @rating.gaugings) and @rating.shifts == old @rating.shifts
+  claim identical(@rating.gaugings, old @rating.gaugings)
+    and @rating.shifts == old @rating.shifts
+    and @rating.breaks == old @rating.breaks
   claim every at, was_selected in old @rating.selected {
     (@rating.selected[at] != was_selected) == (@cursor < @found.size and at == @found[@cursor])
   }
@@ -71,7 +92,9 @@ pub fn App.toggle_highlighted(edit self) {
 
 pub fn App.toggle_found(edit self) {
   claim identical(self, App { ..old self, rating: @rating })
-  claim identical(@rating.gaugings, old @rating.gaugings) and @rating.shifts == old @rating.shifts
+  claim identical(@rating.gaugings, old @rating.gaugings)
+    and @rating.shifts == old @rating.shifts
+    and @rating.breaks == old @rating.breaks
   claim every at, was_selected in old @rating.selected {
     (@rating.selected[at] != was_selected) == @found.has(at)
   }
@@ -99,6 +122,7 @@ pub fn App.submit_shift(edit self) {
   claim identical(self, App { ..old self, rating: @rating, datum_form: @datum_form })
   claim identical(@rating.gaugings, old @rating.gaugings)
     and @rating.selected == old @rating.selected
+    and @rating.breaks == old @rating.breaks
   claim if old @datum_form is some(form) and form.shift() returns shift {
     @rating.shifts == old @rating.shifts + [shift] and @datum_form is none
   } else {
@@ -120,6 +144,7 @@ pub fn App.remove_highlighted_shift(edit self) {
   claim identical(self, App { ..old self, rating: @rating, datum_form: @datum_form })
   claim identical(@rating.gaugings, old @rating.gaugings)
     and @rating.selected == old @rating.selected
+    and @rating.breaks == old @rating.breaks
   claim if old @datum_form is some(form) {
     @rating.shifts == (old @rating.shifts)[..form.cursor] + (old @rating.shifts)[form.cursor + 1..]
   } else {
@@ -129,4 +154,68 @@ pub fn App.remove_highlighted_shift(edit self) {
   form = @datum_form else return
   @rating.remove_shift(form.cursor)
   @datum_form = none
+}
+
+fn BreakForm.new_break(self, breaks: Breaks) -> RecordedStage {
+  claim succeeds
+    == (Metres.read(@stage.trim()) is some(typed)
+      and -1_000_000 <= typed <= 1_000_000
+      and not breaks.has(RecordedStage(typed))
+      and breaks.size < 3)
+  claim if succeeds {
+    Metres.read(@stage.trim()) is some(typed) and typed == result
+  }
+
+  metres = Metres.read(@stage.trim()) else fail why_unreadable(@stage.trim())
+  stage = RecordedStage.of(metres) else fail BreakMistake.huge_stage
+  if breaks.has(stage) { fail BreakMistake.repeated }
+  if breaks.size == segments.max_breaks { fail BreakMistake.too_many }
+  stage
+}
+
+// A number that Metres can't hold has too many digits, either before its point or after it.
+fn why_unreadable(typed: Str) -> BreakMistake {
+  number = typed.to_float() else return :not_a_number
+  if number.abs() > 1e6 { :huge_stage } else { :too_precise }
+}
+
+// Adds the break and closes the form, or leaves it open to be corrected.
+pub fn App.submit_break(edit self) {
+  claim identical(self, App { ..old self, rating: @rating, break_form: @break_form })
+  claim identical(@rating.gaugings, old @rating.gaugings)
+    and @rating.selected == old @rating.selected
+    and @rating.shifts == old @rating.shifts
+  claim if old @break_form is some(form) and form.new_break(old @rating.breaks) returns stage {
+    @rating.breaks.size == old @rating.breaks.size + 1
+      and @rating.breaks.has(stage)
+      and (every earlier in old @rating.breaks { @rating.breaks.has(earlier) })
+      and @break_form is none
+  } else {
+    identical(@rating, old @rating)
+  }
+
+  edit form = @break_form else return
+  stage = form.new_break(@rating.breaks) catch mistake {
+    form.mistake = mistake
+    return
+  }
+
+  @rating.add_break(stage)
+  @break_form = none
+}
+
+pub fn App.remove_highlighted_break(edit self) {
+  claim identical(self, App { ..old self, rating: @rating, break_form: @break_form })
+  claim identical(@rating.gaugings, old @rating.gaugings)
+    and @rating.selected == old @rating.selected
+    and @rating.shifts == old @rating.shifts
+  claim if old @break_form is some(form) {
+    @rating.breaks == (old @rating.breaks)[..form.cursor] + (old @rating.breaks)[form.cursor + 1..]
+  } else {
+    @rating.breaks == old @rating.breaks
+  }
+
+  form = @break_form else return
+  @rating.remove_break(form.cursor)
+  @break_form = none
 }

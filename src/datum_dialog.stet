@@ -31,7 +31,7 @@ fn new_shift(edit app: App) {
 }
 
 // Returns true at Enter. The title is also the control's name.
-fn field(title: Str, edit value: Text, placeholder: Str) -> Bool {
+pub fn field(title: Str, edit value: Text, placeholder: Str) -> Bool {
   var is_entered = false
   ui.row(() => {
     ui.label(title, width: :fixed(13))

@@ -13,6 +13,7 @@ pub const tab = "\t"
 pub const escape = "\x1b"
 pub const delete = "\x1b[3~"
 pub const ctrl_d = "\x04"
+pub const ctrl_g = "\x07"
 pub const ctrl_q = "\x11"
 pub const ctrl_t = "\x14"
 pub const ctrl_u = "\x15"
@@ -20,6 +21,8 @@ pub const ctrl_u = "\x15"
 pub fn shift_keys(date: Str, millimetres: Str) -> Text {
   "{ctrl_d}{date}{enter}{millimetres}{enter}"
 }
+
+pub fn break_keys(stage: Str) -> Text { "{ctrl_g}{stage}{enter}" }
 
 pub fn render(edit session: ui.Session, edit app: App) -> Frame {
   session.render((edit provider) => with ui.View = edit provider { view.show(edit app) })

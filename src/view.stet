@@ -1,7 +1,8 @@
 // What the screen shows, and what each key does.
 import extra/term_ui as ui
 import extra/tui { Run, Style, StyledRange }
-import ./app { App, DatumForm }
+import ./app { App, BreakForm, DatumForm }
+import ./break_dialog
 import ./datum_dialog
 import ./rating { Rating }
 import ./search { Query }
@@ -25,13 +26,15 @@ pub fn show(edit app: App) {
   search_line(edit app)
   gauging_table(edit app)
   warnings(app)
-  if app.datum_form is none { key_help() }
+  if app.datum_form is none and app.break_form is none { key_help() }
 
   if ui.is_pressed(:char('t'), mods: :ctrl) { app.toggle_found() }
   if ui.is_pressed(:escape) { app.search("") }
   if ui.is_pressed(:char('d'), mods: :ctrl) { app.datum_form = DatumForm {} }
+  if ui.is_pressed(:char('g'), mods: :ctrl) { app.break_form = BreakForm {} }
   quit_key()
   datum_dialog.show(edit app)
+  break_dialog.show(edit app)
 }
 
 // An ordinary shortcut wouldn't work while a dialog is open.
@@ -43,10 +46,11 @@ fn quit_key() {
   })
 }
 
-// The library's help would leave out Enter, because the search line takes that key.
+// The library's help would leave out Enter, because the search line takes that key. This fills
+// exactly 80 columns.
 fn key_help() {
   ui.text(
-    "enter toggle  ctrl+t toggle found  escape clear  ctrl+d datum  ctrl+q quit",
+    "enter toggle  ctrl+t all  escape clear  ctrl+d datum  ctrl+g breaks  ctrl+q quit",
     style: ui.theme().muted,
   )
 }
