@@ -2,7 +2,7 @@
 import sockets { FakeSignals }
 import system { FakeDisk, FakeEnv, FakeLog, FakeStdin, FakeStdout }
 import unix { FakeTerminal }
-import ./helpers { brook_csv, sample_csv }
+import ./helpers { brook_csv, ford_csv, sample_csv }
 import ./rating
 
 const ctrl_q = "\x11"
@@ -97,6 +97,46 @@ test "the next session carries on from the choices, and applies each shift once"
   Stdin.after(1s, ctrl_q)
   expect main() == 0 and Stdout.out.ends_with("Q = 10.0000 × (h - 0.250)^2.0000\n")
   expect Fs.files["river.csv"] == sample_csv
+}
+
+const ford_lines = """
+  1: up to 0.900 m, 4 selected, Q = 13.9021 × (h - 0.115)^2.4318, rms 1.8%
+  2: 0.900 to 2.200 m, 3 selected, Q = 26.8472 × (h - 0.454)^1.5441, rms 1.9%
+  3: above 2.200 m, 3 selected, Q = 95.8401 × (h - 1.465)^1.3379, rms 1.4%
+  """
+
+// Runs a session, and returns what it printed once the terminal was put back.
+fn printed_after(keys: Str) -> Text {
+  Stdin.after(1s, "{keys}{ctrl_q}")
+  expect main() == 0
+  Stdout.out.utf8_lossy().split_text("\x1b[?1049l").last() else panic("a split has a last part")
+}
+
+test "quitting prints each segment's line, and the next session has the same breaks" {
+  run_as_written()
+  Fs.files["river.csv"] = copy ford_csv.bytes
+  expect printed_after(select_2024) == "Q = 13.5196 × (h - 0.123)^2.3460\n"
+  without_breaks = copy Fs.files["choices.json"]
+
+  expect printed_after("\x072.2\r\x070.9\r") == "{ford_lines}\n"
+  expect printed_after("") == "{ford_lines}\n"
+  expect saved_rating() == rating.Rating.with_choices(
+    load_gaugings("river.csv"),
+    List.filled_by(11, at => at < 10),
+    [],
+    [0.9, 2.2],
+  )
+
+  expect printed_after("\x07\t\x1b[3~".repeat(2)) == "Q = 13.5196 × (h - 0.123)^2.3460\n"
+  expect Fs.files["choices.json"] == without_breaks
+}
+
+test "a line that's too long for the screen is printed unwrapped" {
+  run_as_written()
+  Fs.files["river.csv"] = copy ford_csv.bytes
+  printed = printed_after("{select_2024}\x042000-01-01\r100000000\r\x07100000.9\r")
+  expect printed.lines()[0]
+    == "1: up to 100000.900 m, 4 selected, Q = 13.9021 × (h - 100000.115)^2.4318, rms 1.8%"
 }
 
 test "a name is saved with the apostrophe that the file has, whichever found it" {

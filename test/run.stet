@@ -69,5 +69,12 @@ fn main() {
     ("\x041950-01-01\r35\r", "(h - 0.235)"),
   ])
   play([("", "99999 of 100000 selected"), ("", "(h - 0.235)")])
+  play([
+    (
+      "\x072.5\r\x071\r\x071.75\r",
+      "4: above 2.500 m, 27555 selected, Q = 10.0000 × (h - 0.235)^2.0000, rms 0.0%",
+    ),
+  ])
+  play([("", "2: 1.000 to 1.750 m"), ("\x07\t\x1b[3~", "1: up to 1.750 m")])
   if io.read_text("river.csv") != gaugings { panic("the gaugings were changed") }
 }
