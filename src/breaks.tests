@@ -52,6 +52,13 @@ test "two breaks give three curves, and every gauging's segment and deviation" {
     == "+0.3% -1.8% +2.8% -1.3% +1.9% -2.5% +1.1% -1.3% +1.7% -0.8% +22.8%"
 }
 
+test "the table is laid out the same, whether its breaks were just added or were there already" {
+  selected = List.filled_by(11, at => at < 10)
+  var app = App.new(Rating.with_choices(ford_gaugings(), selected, [], [0.9, 2.2]))
+  var session = ui.Session.new((80, 24))
+  expect frame_after([two_breaks]).text() == render(edit session, edit app).text()
+}
+
 test "the segments below one with no curve keep theirs" {
   frame = frame_after([two_breaks, toggle_keys("2024-10-10")])
   expect box_of(frame) == [

@@ -232,10 +232,10 @@ test "a line of the box that's too long wraps, and nothing is cut" {
 }
 
 // Returns the cells of each row, which are made to be one word each.
-fn cells_at(columns: Int) -> List<List<Text>> {
+fn cells_at(columns: Int, breaks: Breaks = []) -> List<List<Text>> {
   gaugings = sample_gaugings().map(gauging => Gauging { ..gauging, site: "Cableway" })
   shifts = [Shift { from: day("2000-01-01"), millimetres: -1250 }]
-  var app = App.new(Rating.with_choices(gaugings, [true, true, true, false, false], shifts))
+  var app = App.new(Rating.with_choices(gaugings, [true, true, true, false, false], shifts, breaks))
   var session = ui.Session.new((columns, 24))
   screen = render(edit session, edit app).text().replace("[ ]", "[_]")
 
@@ -245,9 +245,7 @@ fn cells_at(columns: Int) -> List<List<Text>> {
   lines[panel_end + 3..][..gaugings.size].map(row => row.words().map(word => Text(word)))
 }
 
-test "on a narrow screen, a value is either whole or ends in an ellipsis" {
-  (narrow, wide) = (cells_at(each(20..80)), cells_at(80))
-  expect wide[0].join(" ") == "[x] 2024-01-15 Cableway Reid -0.550 -1250mm 2.500 0.0%"
+fn expect_whole_or_marked(narrow: [List<Text>], wide: [List<Text>]) {
   for row, cells in narrow {
     expect cells.size == wide[row].size
     for column, cell in cells {
@@ -255,4 +253,16 @@ test "on a narrow screen, a value is either whole or ends in an ellipsis" {
       expect cell == whole or (cell.strip_suffix("…") is some(start) and whole.starts_with(start))
     }
   }
+}
+
+test "on a narrow screen, a value is either whole or ends in an ellipsis" {
+  wide = cells_at(80)
+  expect wide[0].join(" ") == "[x] 2024-01-15 Cableway Reid -0.550 -1250mm 2.500 0.0%"
+  expect_whole_or_marked(cells_at(each(20..80)), wide)
+}
+
+test "on a narrow screen with a break, a value is either whole or ends in an ellipsis" {
+  wide = cells_at(80, [5])
+  expect wide[0].join(" ") == "[x] 2024-01-15 Cableway Reid -0.550 -1250mm 2.500 1 0.0%"
+  expect_whole_or_marked(cells_at(each(20..80), [5]), wide)
 }

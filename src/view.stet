@@ -8,6 +8,7 @@ import ./rating { Rating }
 import ./search { Query }
 import ./wording
 
+// The table remembers each `:fit` width by its position, so Seg would take on that of Deviation.
 table Column | title: Str  | width: ui.Length | align: ui.Align {
   selected   | "Fit"       | :fit             | :left
   date       | "Date"      | :fit             | :left
@@ -16,7 +17,7 @@ table Column | title: Str  | width: ui.Length | align: ui.Align {
   stage      | "Stage m"   | :fit             | :right
   shift      | "Shift"     | :fit             | :right
   discharge  | "Flow m³/s" | :fit             | :right
-  segment    | "Seg"       | :fit             | :right
+  segment    | "Seg"       | :fixed(3)        | :right
   deviation  | "Deviation" | :fit             | :right
 }
 
