@@ -23,16 +23,28 @@ pub fn index_of(stage: Metres, breaks: Breaks) -> Size {
 pub fn fit(points: [Point], breaks: Breaks) -> List<Segment> {
   claim result.size == breaks.size + 1
 
-  var segments = List<Segment>()
-  for index in 0..breaks.size + 1 {
-    own = points_in(index, points, breaks)
-    outcome = if index == 0 {
-      fit_if_enough(own, none)
-    } else {
-      fit_above(segments[index - 1].fit, breaks[index - 1], own)
-    }
+  // Each is fitted to its own points, and starts from the curve below.
+  claim identical(result[0], fit_lowest(points_in(0, points, breaks)))
+  claim every at, stage in breaks {
+    identical(result[at + 1], fit_above(result[at].fit, stage, points_in(at + 1, points, breaks)))
+  }
 
-    segments.push(Segment { selected_count: own.size, fit: outcome, rms: rms(outcome, own) })
+  claim every index, segment in result {
+    segment.selected_count == points_in(index, points, breaks).size
+      and if segment.fit is :fitted(own) { segment.selected_count >= 3 and own.exponent > 0.0 }
+  }
+
+  // Curves on both sides of a break have some flow there.
+  claim every at, stage in breaks {
+    (if result[at].fit is :fitted(lower) { lower.offset < stage })
+      and if result[at + 1].fit is :fitted(upper) {
+        1 <= stage.units - upper.offset.units < 100_000
+      }
+  }
+
+  var segments: List<Segment> = [fit_lowest(points_in(0, points, breaks))]
+  for at, stage in breaks {
+    segments.push(fit_above(segments[at].fit, stage, points_in(at + 1, points, breaks)))
   }
 
   segments
@@ -42,11 +54,30 @@ fn points_in(index: Int, points: [Point], breaks: Breaks) -> List<Point> {
   points.filter(point => index_of(point.stage, breaks) == index)
 }
 
-fn fit_above(below: Fit, stage: Metres, points: [Point]) -> Fit {
-  proved require every point in points { point.stage > stage }
+fn fit_lowest(points: [Point]) -> Segment {
+  claim if points.size >= 3 {
+    identical(result.fit, curve.fit(points))
+  } else {
+    result.fit is :no_curve(:too_few_gaugings)
+  }
 
-  :fitted(lower) = below else return :no_curve(:none_below)
-  fit_if_enough(points, Join { stage, ln_flow: lower.ln_flow(stage) })
+  Segment.new(fit_if_enough(points, none), points)
+}
+
+fn fit_above(below: Fit, stage: Metres, points: [Point]) -> Segment {
+  proved require every point in points { point.stage > stage }
+  proved require if below is :fitted(lower) { lower.offset < stage }
+  claim match below {
+    :no_curve(_) => result.fit is :no_curve(:none_below)
+    :fitted(lower) => if points.size >= 3 {
+      identical(result.fit, curve.fit(points, Join { stage, ln_flow: lower.ln_flow(stage) }))
+    } else {
+      result.fit is :no_curve(:too_few_gaugings)
+    }
+  }
+
+  :fitted(lower) = below else return Segment.new(:no_curve(:none_below), points)
+  Segment.new(fit_if_enough(points, Join { stage, ln_flow: lower.ln_flow(stage) }), points)
 }
 
 fn fit_if_enough(points: [Point], join: Join?) -> Fit {
@@ -58,6 +89,10 @@ fn fit_if_enough(points: [Point], join: Join?) -> Fit {
   curve.fit(points, join)
 }
 
+fn Segment.new(outcome: Fit, points: [Point]) -> Segment {
+  Segment { selected_count: points.size, fit: outcome, rms: rms(outcome, points) }
+}
+
 fn rms(outcome: Fit, points: [Point]) -> F64? {
   :fitted(own) = outcome else return none
   squares = points.sum(point => {
@@ -65,4 +100,25 @@ fn rms(outcome: Fit, points: [Point]) -> F64? {
   })
 
   (squares / F64(points.size)).sqrt()
+}
+
+// Two selections give the same segment if they agree in it and below it, whatever they have above.
+pub proof fn higher_gaugings_have_no_pull(
+  ours: [Point],
+  theirs: [Point],
+  breaks: Breaks,
+  index: Size,
+) {
+  require index <= breaks.size
+  require every lower in 0..=index {
+    identical(points_in(lower, ours, breaks), points_in(lower, theirs, breaks))
+  }
+
+  claim if fit(ours, breaks) returns first and fit(theirs, breaks) returns second {
+    identical(first[index], second[index])
+  }
+
+  if index > 0 {
+    higher_gaugings_have_no_pull(ours, theirs, breaks, index - 1)
+  }
 }
