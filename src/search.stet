@@ -45,6 +45,7 @@ pub fn Query.find(self, gaugings: [Gauging]) -> List<Size> {
 
   var scored = List<(Size, Int)>()
   for index, gauging in gaugings {
+    // The list has only matches, and every match so far.
     invariant every entry in scored { entry.0 < index and @score(gaugings[entry.0]) is not none }
     invariant every at in 0..index {
       if @score(gaugings[at]) is not none {

@@ -51,7 +51,16 @@ pub fn fit(points: [Point], breaks: Breaks) -> List<Segment> {
 }
 
 fn points_in(index: Int, points: [Point], breaks: Breaks) -> List<Point> {
+  proved require 0 <= index <= breaks.size
+  claim identical(result, points.filter(point => lies_in(index, point.stage, breaks)))
+
   points.filter(point => index_of(point.stage, breaks) == index)
+}
+
+// A segment runs from just above the break below it, up to and including the break above.
+spec fn lies_in(index: Int, stage: Metres, breaks: Breaks) -> Bool {
+  (if breaks.get(index - 1) is some(low) { stage > low })
+    and (if breaks.get(index) is some(high) { stage <= high })
 }
 
 fn fit_lowest(points: [Point]) -> Segment {
