@@ -10,8 +10,9 @@ fn curve_of(segment: Segment) -> Curve {
   own
 }
 
+// A steep curve's scale is too small for a float, and its power too large, so this adds logarithms.
 fn flow_at(stage: Metres, own: Curve) -> F64 {
-  own.ln_scale.exp() * F64(stage - own.offset).pow(own.exponent)
+  (own.ln_scale + own.exponent * F64(stage - own.offset).ln()).exp()
 }
 
 test "a stage at a break is in the segment below" {
@@ -113,11 +114,7 @@ test "curves of any size are finite, and meet at their break" (
   expect rated[1].rms is some(percent) and not percent.is_nan()
 }
 
-test "the rms is that of the segment's own deviations" (
-  errors: [ErrorPercent; 40],
-  steps: List<Step>,
-) {
-  (points, breaks) = (scattered(errors), breaks_at(steps))
+fn expect_true_rms(points: [Point], breaks: Breaks) {
   for index, segment in fit(points, breaks) {
     own = points.filter(point => breaks.count(stage => stage < point.stage) == index)
     expect segment.selected_count == own.size
@@ -129,4 +126,19 @@ test "the rms is that of the segment's own deviations" (
       expect segment.rms is none
     }
   }
+}
+
+test "the rms is that of the segment's own deviations" (
+  errors: [ErrorPercent; 40],
+  steps: List<Step>,
+) {
+  expect_true_rms(scattered(errors), breaks_at(steps))
+}
+
+test "a very steep segment has an rms, and the next can start from it" {
+  var errors: [ErrorPercent; 40] = [0; 40]
+  (errors[0], errors[1], errors[2]) = (-4, -10, 3)
+  [steep, next] = fit(scattered(errors), [-0.8]).map(curve_of) else panic("there are two")
+  expect steep.exponent > 500.0 and (flow_at(-0.8, next) / flow_at(-0.8, steep) - 1.0).abs() < 1e-9
+  expect_true_rms(scattered(errors), [-0.8])
 }
