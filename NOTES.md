@@ -1,7 +1,7 @@
 # Notes
 
 ## Open questions about the spec
-- Above a break, should "the selected flows don't rise with the stage" count the flow at the break? For now it does, since the curve has to start there. So gaugings that rise, but lie well under that flow, have no curve. Gaugings that are level or fall, but lie above it, can have one, and its rms shows how well it fits.
+- When a toggle, a shift or a break puts the rows in a new order, should the highlight stay on its gauging, or on its row? For now it stays on its gauging, so that a second Enter takes back the first (rule 3). The table scrolls if it has to, so the worst rows may then be out of sight.
 
 ## Rules that must always hold
 1. A datum shift moves every stage recorded on or after its date by exactly the millimetres that I gave, and leaves earlier stages alone.
@@ -19,10 +19,14 @@
 13. A gauging has no pull on any segment below its own.
 14. With no breaks, including after I delete the last, the box, the table and what's printed show one curve, with no segment, range or rms.
 15. Breaks never change the selection or the search, and a datum shift never moves a break.
+16. By stage or by deviation, the rows are always in order of their current values.
+17. Every order lists just the gaugings that the search finds, each once.
+18. Ctrl-O never changes the selection, the search, a curve, or what's saved or printed.
 
 ## Other rules
 - The fit is least squares on the logarithm of the discharge, with every selected gauging weighted alike. The offset is a whole number of millimetres, from 1 mm to 100 m below the lowest selected stage. Above a break, it's that far below the break, and the curve is the best of those that start from the flow that the segment below gives there.
 - A segment has no curve, and the screen says why, if its selected gaugings have fewer than three different stages, include one with no flow, are best fitted by a curve that's level or falls with the stage, or fit best with the offset at the full 100 m. Every segment above it then says that the segment below has none, before any reason of its own.
+- Above a break, the flow at the break counts in judging whether the selected flows rise, since the curve has to start there. So gaugings that rise, but lie well under that flow, have no curve. Gaugings that are level or fall, but lie above it, can have one, and its rms shows how well it fits.
 - A break is read like a stage in the CSV file, so `0.9`, `.900` and `0.9000` are the same break. One that isn't a number, is finer than a millimetre, is beyond ±1,000 km, is already there or would be the fourth is refused, with the reason.
 - An rms is taken from the deviations before they're rounded. It's shown to 0.1%, or as `>9999%`.
 - A deviation is (measured - curve) / curve, so a positive one means more water than the curve gives. A gauging at or below the offset shows "off curve".
@@ -30,7 +34,10 @@
 - A flow is shown to the litre, or to three significant figures, whichever shows more. No flow at all is 0.000. Any other under 0.0001 m³/s, or of a million or more, has three figures and an exponent, as in 4.12e-5, so that every row's numbers fit in 80 columns.
 - Selected rows are green. In a narrow terminal the names are cut short first, and below about 55 columns the numbers too. A value that's cut ends in an ellipsis.
 - A gauging starts unselected, including one that's added to the CSV file later. A search never changes the selection or the curve.
-- Rows are in date order, or best match first during a search. Words are split at any kind of space, and each has to match within one field. A word of digits and hyphens has to appear as typed, and any other matches its letters in order, whatever their case and accents. The apostrophes `'`, `‘` and `’` match one another, though a name is shown and saved as the file has it. Other spellings don't match, so `ss` doesn't find `ß`.
+- The picker opens with the rows in date order, or best match first during a search. Gaugings of one day keep the file's order.
+- Ctrl-O steps from there to by stage, to by deviation, and back, and highlights the first row. It works when nothing is found, and does nothing while a dialog is open. The order isn't saved.
+- By stage, the lowest is first, with shifts applied. By deviation, "off curve" is first, then the largest before rounding, whatever its sign and whether it's selected or not, and `-` is last. In both, ties are in date order and then the file's, and a search only narrows the rows.
+- A search's words are split at any kind of space, and each has to match within one field. A word of digits and hyphens has to appear as typed, and any other matches its letters in order, whatever their case and accents. The apostrophes `'`, `‘` and `’` match one another, though a name is shown and saved as the file has it. Other spellings don't match, so `ss` doesn't find `ß`.
 - A word and its number, as in `site 2`, are ranked and underlined by the site or party that has both. The number is compared as written, so `site 2` doesn't pair with Site 02.
 - The CSV file is UTF-8 with commas. Its columns may be in any order and case, and others are ignored, even if their headings repeat. If one of the five is repeated, in any case, the file is refused and the message names it. Dates are YYYY-MM-DD. A file with a bad row, or with no gaugings, is refused whole.
 - A row is skipped if its cells are all empty or only spaces, however many it has, and even above the headings. Tabs, line breaks, and no-break or zero-width spaces count as spaces. A message's line number counts the skipped rows.
