@@ -2,6 +2,7 @@
 import time
 import ./datum { Shift, ShiftMillimetres }
 import ./gauging { Metres, RecordedStage }
+import ./order { Order }
 import ./rating { Rating }
 import ./search { Query }
 import ./segments { Breaks }
@@ -11,7 +12,8 @@ pub data App {
   typed: Text = "",
   // This is kept for the view, since making it again could take a pass over every gauging.
   query: Query,
-  // The table's rows, which are the indexes of the gaugings that match what's typed.
+  order: Order = :as_found,
+  // The table's rows, which are the indexes of the gaugings that match what's typed, in that order.
   found: List<Size>,
   // The highlighted row.
   cursor: Size = 0,
@@ -65,7 +67,17 @@ pub fn App.new(take rating: Rating) -> App {
 
 // The table has the rows that the search line asks for.
 spec fn App.lists_matches(self) -> Bool {
-  identical(@query, Query.new(@typed, @rating.gaugings)) and @found == @query.find(@rating.gaugings)
+  identical(@query, Query.new(@typed, @rating.gaugings))
+    and is_permutation(@found, @query.find(@rating.gaugings))
+    and if @order is :as_found { @found == @query.find(@rating.gaugings) }
+}
+
+// Nothing differs but the rating and the order of the rows, and the same gauging is highlighted.
+spec fn App.keeps_rows_of(self, before: App) -> Bool {
+  identical(self, App { ..before, rating: @rating, found: @found, cursor: @cursor })
+    and is_permutation(@found, before.found)
+    and @found.get(@cursor) == before.found.get(before.cursor)
+    and if @order is :as_found { @found == before.found and @cursor == before.cursor }
 }
 
 pub fn App.search(edit self, typed: Str) {
@@ -74,7 +86,15 @@ pub fn App.search(edit self, typed: Str) {
 
   @typed = typed
   @query = Query.new(typed, @rating.gaugings)
-  @found = @query.find(@rating.gaugings)
+  @found = @order.sorted(@query.find(@rating.gaugings), @rating)
+  @cursor = 0
+}
+
+pub fn App.step_order(edit self) {
+  claim identical(self, App { ..old self, order: (old @order).next(), found: @found, cursor: 0 })
+
+  @order = @order.next()
+  @found = @order.sorted(@query.find(@rating.gaugings), @rating)
   @cursor = 0
 }
 
@@ -119,7 +139,7 @@ fn DatumForm.shift(self) -> Shift {
 
 // Applies the shift and closes the form, or leaves it open to be corrected.
 pub fn App.submit_shift(edit self) {
-  claim identical(self, App { ..old self, rating: @rating, datum_form: @datum_form })
+  claim @keeps_rows_of(App { ..old self, datum_form: @datum_form })
   claim identical(@rating.gaugings, old @rating.gaugings)
     and @rating.selected == old @rating.selected
     and @rating.breaks == old @rating.breaks
@@ -136,12 +156,13 @@ pub fn App.submit_shift(edit self) {
   }
 
   @rating.add_shift(shift)
+  @order.restore(edit @found, edit @cursor, @rating)
   @datum_form = none
 }
 
 // The form closes, so that a key that's held down can't remove one shift after another.
 pub fn App.remove_highlighted_shift(edit self) {
-  claim identical(self, App { ..old self, rating: @rating, datum_form: @datum_form })
+  claim @keeps_rows_of(App { ..old self, datum_form: @datum_form })
   claim identical(@rating.gaugings, old @rating.gaugings)
     and @rating.selected == old @rating.selected
     and @rating.breaks == old @rating.breaks
@@ -153,6 +174,7 @@ pub fn App.remove_highlighted_shift(edit self) {
 
   form = @datum_form else return
   @rating.remove_shift(form.cursor)
+  @order.restore(edit @found, edit @cursor, @rating)
   @datum_form = none
 }
 

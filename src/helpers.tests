@@ -51,3 +51,11 @@ pub const ford_csv = """
 pub fn ford_gaugings() -> List<Gauging> {
   gauging.from_csv(ford_csv) catch _ { panic("the sample is valid") }
 }
+
+// The weir's first gauging is below the offset of the ford's curve, and its second is at the same
+// stage as one of the ford's.
+pub const ford_and_weir_csv = """
+  {ford_csv}
+  Weir,Tane,2025-02-10,0.100,0.010
+  Weir,Tane,2025-03-10,0.600,2.00
+  """

@@ -14,6 +14,7 @@ pub const escape = "\x1b"
 pub const delete = "\x1b[3~"
 pub const ctrl_d = "\x04"
 pub const ctrl_g = "\x07"
+pub const ctrl_o = "\x0f"
 pub const ctrl_q = "\x11"
 pub const ctrl_t = "\x14"
 pub const ctrl_u = "\x15"

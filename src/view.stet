@@ -30,6 +30,7 @@ pub fn show(edit app: App) {
   if app.datum_form is none and app.break_form is none { key_help() }
 
   if ui.is_pressed(:char('t'), mods: :ctrl) { app.toggle_found() }
+  if ui.is_pressed(:char('o'), mods: :ctrl) { app.step_order() }
   if ui.is_pressed(:escape) { app.search("") }
   if ui.is_pressed(:char('d'), mods: :ctrl) { app.datum_form = DatumForm {} }
   if ui.is_pressed(:char('g'), mods: :ctrl) { app.break_form = BreakForm {} }
@@ -89,7 +90,7 @@ fn search_line(edit app: App) {
     is_entered = ui.text_input("search", edit typed, placeholder: "site, party or date")
     if typed != app.typed { app.search(typed) }
     if is_entered { app.toggle_highlighted() }
-    ui.label("{app.found.size} found", style: ui.theme().muted)
+    ui.label("{app.found.size} found{app.order.note}", style: ui.theme().muted)
   })
 }
 
