@@ -99,27 +99,29 @@ pub fn App.step_order(edit self) {
 }
 
 pub fn App.toggle_highlighted(edit self) {
-  claim identical(self, App { ..old self, rating: @rating })
+  claim @keeps_rows_of(old self)
   claim identical(@rating.gaugings, old @rating.gaugings)
     and @rating.shifts == old @rating.shifts
     and @rating.breaks == old @rating.breaks
   claim every at, was_selected in old @rating.selected {
-    (@rating.selected[at] != was_selected) == (@cursor < @found.size and at == @found[@cursor])
+    (@rating.selected[at] != was_selected) == ((old @found).get(old @cursor) == at)
   }
 
   if @found.get(@cursor) is some(index) { @rating.toggle(index) }
+  @order.restore(edit @found, edit @cursor, @rating)
 }
 
 pub fn App.toggle_found(edit self) {
-  claim identical(self, App { ..old self, rating: @rating })
+  claim @keeps_rows_of(old self)
   claim identical(@rating.gaugings, old @rating.gaugings)
     and @rating.shifts == old @rating.shifts
     and @rating.breaks == old @rating.breaks
   claim every at, was_selected in old @rating.selected {
-    (@rating.selected[at] != was_selected) == @found.has(at)
+    (@rating.selected[at] != was_selected) == (old @found).has(at)
   }
 
   @rating.toggle_each(Set.of(@found))
+  @order.restore(edit @found, edit @cursor, @rating)
 }
 
 fn DatumForm.shift(self) -> Shift {
@@ -203,7 +205,7 @@ fn why_unreadable(typed: Str) -> BreakMistake {
 
 // Adds the break and closes the form, or leaves it open to be corrected.
 pub fn App.submit_break(edit self) {
-  claim identical(self, App { ..old self, rating: @rating, break_form: @break_form })
+  claim @keeps_rows_of(App { ..old self, break_form: @break_form })
   claim identical(@rating.gaugings, old @rating.gaugings)
     and @rating.selected == old @rating.selected
     and @rating.shifts == old @rating.shifts
@@ -223,11 +225,12 @@ pub fn App.submit_break(edit self) {
   }
 
   @rating.add_break(stage)
+  @order.restore(edit @found, edit @cursor, @rating)
   @break_form = none
 }
 
 pub fn App.remove_highlighted_break(edit self) {
-  claim identical(self, App { ..old self, rating: @rating, break_form: @break_form })
+  claim @keeps_rows_of(App { ..old self, break_form: @break_form })
   claim identical(@rating.gaugings, old @rating.gaugings)
     and @rating.selected == old @rating.selected
     and @rating.shifts == old @rating.shifts
@@ -239,5 +242,6 @@ pub fn App.remove_highlighted_break(edit self) {
 
   form = @break_form else return
   @rating.remove_break(form.cursor)
+  @order.restore(edit @found, edit @cursor, @rating)
   @break_form = none
 }

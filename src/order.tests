@@ -5,7 +5,8 @@ import ./app { App }
 import ./gauging
 import ./helpers { ford_and_weir_csv }
 import ./screen_helpers {
-  box_of, ctrl_d, ctrl_g, ctrl_o, ctrl_t, delete, down, escape, render, rows_of, shift_keys, tab,
+  box_of, break_keys, enter, ctrl_d, ctrl_g, ctrl_o, ctrl_t, delete, down, escape, render, rows_of,
+  shift_keys, tab,
 }
 
 const select_2024 = "2024{ctrl_t}{escape}"
@@ -38,6 +39,7 @@ fn count_of(frame: Frame) -> Text {
 
 const by_date = "24-01 24-02 24-03 24-04 24-05 24-06 24-07 24-08 24-09 24-10 25-01 25-02 25-03"
 const by_stage = "25-02 24-01 24-02 24-03 25-03 25-01 24-04 24-05 24-06 24-07 24-08 24-09 24-10"
+const by_deviation = "25-02 25-01 25-03 24-07 24-05 24-09 24-10 24-06 24-08 24-03 24-02 24-04 24-01"
 
 test "Ctrl-O puts the lowest stage first, and highlights it" {
   frame = frame_after([select_2024, down.repeat(3), ctrl_o])
@@ -46,8 +48,22 @@ test "Ctrl-O puts the lowest stage first, and highlights it" {
   expect box_of(frame) == ["Q = 13.5196 × (h - 0.123)^2.3460"]
 }
 
-test "the last order leads back to date order" {
+test "a second Ctrl-O puts the worst first, whatever its sign, and selected or not" {
   frame = frame_after([select_2024, ctrl_o, down, ctrl_o])
+  expect count_of(frame) == "13 found, by deviation" and months_of(frame) == by_deviation
+  expect highlighted_month(frame) == "25-02"
+  rows = rows_of(frame)
+  expect rows[..4] == [
+    "[ ] 2025-02-10 Weir Tane 0.100 0.0100 off curve",
+    "[ ] 2025-01-10 Ford Reid 0.880 8.900 +26.5%",
+    "[ ] 2025-03-10 Weir Tane 0.600 2.000 -16.0%",
+    "[x] 2024-07-10 Ford Reid 2.100 58.600 -12.4%",
+  ]
+  expect rows[12].ends_with(" +0.2%")
+}
+
+test "the last order leads back to date order" {
+  frame = frame_after([select_2024, ctrl_o.repeat(2), down, ctrl_o])
   expect count_of(frame) == "13 found" and months_of(frame) == by_date
   expect frame.runs() == frame_after([select_2024]).runs()
 }
@@ -56,6 +72,13 @@ test "typing or clearing a search keeps the order" {
   frame = frame_after([select_2024, ctrl_o, "2025"])
   expect count_of(frame) == "3 found, by stage" and months_of(frame) == "25-02 25-03 25-01"
   expect months_of(frame_after([select_2024, ctrl_o, "2025", escape])) == by_stage
+}
+
+test "Ctrl-O works when nothing is found" {
+  keys = "{ctrl_o}20259{ctrl_o}"
+  expect count_of(frame_after([select_2024, keys])) == "0 found, by deviation"
+  expect months_of(frame_after([select_2024, keys, escape])) == by_deviation
+  expect months_of(frame_after([select_2024, keys, enter, ctrl_t, escape])) == by_deviation
 }
 
 // "for" matches the Ford better than it does Okafor.
@@ -71,9 +94,10 @@ test "ties are in date order and then the file's, however well they match" {
   plain = rows_of(frame_after([], tied_csv))
   best_first = rows_of(frame_after(["for"], tied_csv))
   expect best_first == [plain[2], plain[3], plain[0], plain[1]]
-  expect rows_of(frame_after(["for", ctrl_o], tied_csv)) == plain
-  expect rows_of(frame_after([ctrl_o, "for"], tied_csv)) == plain
-  expect rows_of(frame_after(["for", ctrl_o.repeat(2)], tied_csv)) == best_first
+  order_keys = ctrl_o.repeat(each(1, 2))
+  expect rows_of(frame_after(["for", order_keys], tied_csv)) == plain
+  expect rows_of(frame_after([order_keys, "for"], tied_csv)) == plain
+  expect rows_of(frame_after(["for", ctrl_o.repeat(3)], tied_csv)) == best_first
 }
 
 test "a shift puts the rows in order afresh, as does taking it back" {
@@ -88,6 +112,54 @@ test "a shift puts the rows in order afresh, as does taking it back" {
 test "the highlight stays on a gauging that a shift has moved" {
   frame = frame_after([ctrl_o, down.repeat(5), shift_keys("2025-01-01", "5000")])
   expect highlighted_month(frame) == "25-01" and months_of(frame).ends_with("25-01")
+}
+
+test "a break puts the rows in order afresh, by their deviations before rounding" {
+  keys = ctrl_o.repeat(2) + break_keys("0.9") + break_keys("2.2")
+  frame = frame_after([select_2024, keys])
+  expect months_of(frame)
+    == "25-02 25-01 25-03 24-03 24-06 24-05 24-02 24-09 24-08 24-04 24-07 24-10 24-01"
+  expect rows_of(frame)[8..10].all(row => row.ends_with(" -1.3%"))
+  expect months_of(frame_after([select_2024, keys, "{ctrl_g}{tab}{delete}".repeat(2)]))
+    == by_deviation
+}
+
+test "the rows that have no curve come last" {
+  frame = frame_after([select_2024, break_keys("2.7"), ctrl_o.repeat(2)])
+  expect months_of(frame)
+    == "25-02 25-01 25-03 24-05 24-07 24-02 24-08 24-01 24-04 24-06 24-03 24-09 24-10"
+  rows = rows_of(frame)
+  expect rows[0].ends_with(" off curve") and rows[10].ends_with(" +1.0%")
+  expect rows[11..].all(row => row.ends_with(" -"))
+}
+
+test "with nothing selected, the rows by deviation are in date order until there's a curve" {
+  frame = frame_after([ctrl_o.repeat(2)])
+  expect count_of(frame) == "13 found, by deviation" and months_of(frame) == by_date
+  expect rows_of(frame).all(row => row.ends_with(" -"))
+  expect months_of(frame_after([ctrl_o.repeat(2), "2024{ctrl_t}"]))
+    == by_deviation["25-02 25-01 25-03 ".size..]
+}
+
+// The first is too far above the curve for a float, and the two dry ones are both -100%.
+test "off curve comes before a deviation of any size, and equal deviations are in date order" {
+  csv = """
+    {ford_and_weir_csv}
+    Weir,Tane,2023-01-10,0.124,1e308
+    Weir,Tane,2023-02-10,2.000,0
+    Weir,Tane,2023-03-10,1.000,0
+    Weir,Tane,2025-04-10,0.050,0
+    """
+  expect months_of(frame_after([select_2024, ctrl_o.repeat(2)], csv))
+    .starts_with("25-02 25-04 23-01 23-02 23-03 25-01")
+}
+
+test "the highlight follows a toggled gauging, so a second Enter takes back the first" {
+  keys = ctrl_o.repeat(2) + down.repeat(each(0..13))
+  before = frame_after([select_2024, keys])
+  expect highlighted_month(frame_after([select_2024, keys, enter])) == highlighted_month(before)
+  expect frame_after([select_2024, keys, enter.repeat(2)]).runs() == before.runs()
+  expect frame_after([select_2024, keys, ctrl_t.repeat(2)]).runs() == before.runs()
 }
 
 test "Ctrl-O does nothing while a dialog is open" {

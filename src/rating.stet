@@ -74,6 +74,13 @@ pub fn Rating.segment_of(self, index: Size) -> Size {
   segments.index_of(@stage(index), @breaks)
 }
 
+// Whether this gauging's segment has a curve.
+pub fn Rating.has_curve(self, index: Size) -> Bool {
+  require index < @gaugings.size
+
+  @segments[@segment_of(index)].fit is :fitted(_)
+}
+
 // This is worked out on each call, so there's nothing to go stale. It's none if the gauging's
 // segment has no curve, or that has no flow at this gauging's stage.
 pub fn Rating.deviation(self, index: Size) -> F64? {

@@ -153,5 +153,5 @@ fn shift_text(millimetres: Int) -> Text {
 
 fn deviation_text(rating: Rating, index: Size) -> Text {
   if rating.deviation(index) is some(percent) { return wording.deviation(percent) }
-  if rating.segments[rating.segment_of(index)].fit is :fitted(_) { "off curve" } else { "-" }
+  if rating.has_curve(index) { "off curve" } else { "-" }
 }
