@@ -196,7 +196,9 @@ test "Ctrl-Q quits from the dialog, without the break that was being typed" {
   expect session.has_quit() and app.rating.breaks.is_empty()
 }
 
-test "the help names every key, on one line" {
-  expect frame_after([two_breaks]).text().lines()[23]
-    == "enter toggle  ctrl+t all  escape clear  ctrl+d datum  ctrl+g breaks  ctrl+q quit"
+test "the help names every key, on two lines" {
+  expect frame_after([two_breaks]).text().lines()[22..] == [
+    "enter toggle  ctrl+t all  escape clear  ctrl+o order",
+    "ctrl+d datum  ctrl+g breaks  ctrl+q quit",
+  ]
 }

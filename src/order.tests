@@ -5,7 +5,7 @@ import ./app { App }
 import ./gauging
 import ./helpers { ford_and_weir_csv }
 import ./screen_helpers {
-  box_of, break_keys, enter, ctrl_d, ctrl_g, ctrl_o, ctrl_t, delete, down, escape, render, rows_of,
+  box_of, break_keys, ctrl_d, ctrl_g, ctrl_o, ctrl_t, delete, down, enter, escape, render, rows_of,
   shift_keys, tab,
 }
 

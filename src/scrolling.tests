@@ -35,7 +35,7 @@ fn selected_years(app: App) -> List<Int> {
   List.filled_by(row_count, year_of).filter(year => app.rating.selected[year - year_of(0)])
 }
 
-// A screen of 24 lines has 18 rows, and a page is one row less.
+// A screen of 25 lines has 18 rows, and a page is one row less.
 test "Enter toggles the highlighted gauging, wherever the table has scrolled to" {
   (keys, year) = each(
     (down.repeat(17), 1967),
@@ -51,7 +51,7 @@ test "Enter toggles the highlighted gauging, wherever the table has scrolled to"
     ("for" + down.repeat(20), 1950),
     ("for" + page_down.repeat(2), 1971),
   )
-  var app = long_app(), session = ui.Session.new((80, 24))
+  var app = long_app(), session = ui.Session.new((80, 25))
   session.send_keys(keys)
   expect highlighted_year(render(edit session, edit app)) == year
 
@@ -62,14 +62,14 @@ test "Enter toggles the highlighted gauging, wherever the table has scrolled to"
 }
 
 test "Enter waits for the keys before it, even if they arrive together" {
-  var app = long_app(), session = ui.Session.new((80, 24))
+  var app = long_app(), session = ui.Session.new((80, 25))
   session.send_keys("{page_down}{page_down}{enter}{down}{enter}{page_up}{enter}2005{enter}")
   _ = render(edit session, edit app)
   expect selected_years(app) == [1968, 1984, 1985, 2005]
 }
 
 test "the keys do nothing to the table while the dialog is open" {
-  var app = long_app(), session = ui.Session.new((80, 24))
+  var app = long_app(), session = ui.Session.new((80, 25))
   session.send_keys(page_down.repeat(2))
   before = render(edit session, edit app).text()
   session.send_keys("{ctrl_d}{each(up, down, page_up, page_down, ctrl_t)}{enter}{escape}")

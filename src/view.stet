@@ -48,13 +48,10 @@ fn quit_key() {
   })
 }
 
-// The library's help would leave out Enter, because the search line takes that key. This fills
-// exactly 80 columns.
+// The library's help would leave out Enter, because the search line takes that key.
 fn key_help() {
-  ui.text(
-    "enter toggle  ctrl+t all  escape clear  ctrl+d datum  ctrl+g breaks  ctrl+q quit",
-    style: ui.theme().muted,
-  )
+  ui.text("enter toggle  ctrl+t all  escape clear  ctrl+o order", style: ui.theme().muted)
+  ui.text("ctrl+d datum  ctrl+g breaks  ctrl+q quit", style: ui.theme().muted)
 }
 
 fn curve_panel(rating: Rating) {
