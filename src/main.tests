@@ -2,9 +2,10 @@
 import sockets { FakeSignals }
 import system { FakeDisk, FakeEnv, FakeLog, FakeStdin, FakeStdout }
 import unix { FakeTerminal }
-import ./helpers { brook_csv, ford_csv, sample_csv }
+import ./helpers { brook_csv, ford_and_weir_csv, ford_csv, sample_csv }
 import ./rating
 
+const ctrl_o = "\x0f"
 const ctrl_q = "\x11"
 const select_2024 = "2024\x14"
 const shift_all = "\x042000-01-01\r50\r"
@@ -129,6 +130,28 @@ test "quitting prints each segment's line, and the next session has the same bre
 
   expect printed_after("\x07\t\x1b[3~".repeat(2)) == "Q = 13.5196 × (h - 0.123)^2.3460\n"
   expect Fs.files["choices.json"] == without_breaks
+}
+
+test "the order is neither printed nor saved, and the next session opens in date order" {
+  run_as_written()
+  Fs.files["river.csv"] = copy ford_and_weir_csv.bytes
+  equation = "Q = 13.5196 × (h - 0.123)^2.3460\n"
+  expect printed_after(ctrl_o) == "No curve: select at least three gaugings\n"
+  expect not Fs.files.has("choices.json")
+
+  expect printed_after(select_2024) == equation
+  saved = copy Fs.files["choices.json"]
+  _ = Fs.files.swap_remove("choices.json")
+  expect printed_after("{ctrl_o.repeat(each(1, 2))}{select_2024}") == equation
+  expect Fs.files["choices.json"] == saved
+
+  Stdout.out.clear()
+  expect printed_after("") == equation
+  screen = Stdout.out.utf8_lossy()
+  expect screen.contains("10 of 13 selected") and not screen.contains("found, by")
+  expect load_gaugings("river.csv")
+    .map(row => screen.find_bytes("{row.date}") else panic("{row.date} isn't shown"))
+    .is_sorted()
 }
 
 test "a line that's too long for the screen is printed unwrapped" {

@@ -76,5 +76,13 @@ fn main() {
     ),
   ])
   play([("", "2: 1.000 to 1.750 m"), ("\x07\t\x1b[3~", "1: up to 1.750 m")])
+  play([
+    ("\x0f", "100000 found, by stage"),
+    ("\x041950-01-01\r1\r", " 0.336 "),
+    ("\x0f", "100000 found, by deviation"),
+    ("\r\r\x14", " 1 of 100000 selected"),
+    ("\x14site 2", "14286 found, by deviation"),
+    ("", "99999 of 100000 selected"),
+  ])
   if io.read_text("river.csv") != gaugings { panic("the gaugings were changed") }
 }
