@@ -7,25 +7,32 @@ import ./rating { Rating }
 import ./search { Query }
 import ./segments { Breaks }
 
-pub data App {
-  rating: Rating,
-  typed: Text = "",
+pub type App {
+  pub readonly rating: Rating,
+  pub readonly typed: Text = "",
   // This is kept for the view, since making it again could take a pass over every gauging.
-  query: Query,
-  order: Order = :as_found,
+  pub readonly query: Query,
+  pub readonly order: Order = :as_found,
   // The table's rows, which are the indexes of the gaugings that match what's typed, in that order.
-  found: List<Size>,
+  pub readonly found: List<Size>,
   // The highlighted row.
-  cursor: Size = 0,
+  pub cursor: Size = 0,
   // This is none unless the datum dialog is open.
-  datum_form: DatumForm? = none,
+  pub datum_form: DatumForm? = none,
   // This is none unless the break dialog is open.
-  break_form: BreakForm? = none,
+  pub break_form: BreakForm? = none,
   // How many of the saved selection's gaugings the CSV file no longer lists.
-  missing_count: Size = 0,
+  pub missing_count: Size = 0,
   // Why the latest choices aren't saved.
-  save_error: Text? = none,
+  pub save_error: Text? = none,
 }
+  // The table has the rows that the search line asks for, each once.
+  claim identical(@query, Query.new(@typed, @rating.gaugings))
+  claim is_permutation(@found, @query.find(@rating.gaugings))
+    and @found.all_distinct(index => index)
+  // Their order is never out of date.
+  claim if @order is :as_found { @found == @query.find(@rating.gaugings) }
+  claim @order.is_kept_by(@found, @rating)
 
 pub data DatumForm {
   date: Text = "",
@@ -58,18 +65,11 @@ pub table BreakMistake | message: Str {
 
 pub fn App.new(take rating: Rating) -> App {
   claim identical(result.rating, old rating)
-  claim result.lists_matches()
+  claim result.typed == "" and result.order is :as_found
 
   query = Query.new("", rating.gaugings)
   found = query.find(rating.gaugings)
   App { rating, query, found }
-}
-
-// The table has the rows that the search line asks for.
-spec fn App.lists_matches(self) -> Bool {
-  identical(@query, Query.new(@typed, @rating.gaugings))
-    and is_permutation(@found, @query.find(@rating.gaugings))
-    and if @order is :as_found { @found == @query.find(@rating.gaugings) }
 }
 
 // Nothing differs but the rating and the order of the rows, and the same gauging is highlighted.
@@ -82,7 +82,7 @@ spec fn App.keeps_rows_of(self, before: App) -> Bool {
 
 pub fn App.search(edit self, typed: Str) {
   claim identical(@rating, old @rating)
-  claim @typed == typed and @lists_matches()
+  claim @typed == typed and @order == old @order
 
   @typed = typed
   @query = Query.new(typed, @rating.gaugings)
@@ -244,4 +244,15 @@ pub fn App.remove_highlighted_break(edit self) {
   @rating.remove_break(form.cursor)
   @order.restore(edit @found, edit @cursor, @rating)
   @break_form = none
+}
+
+// Nothing calls this. It proves that a second Enter can't land on another gauging, however the
+// first has moved the rows.
+pub fn entering_twice_restores(app: App) -> ProofOnly<Bool> {
+  claim result
+
+  var toggled = copy app
+  toggled.toggle_highlighted()
+  toggled.toggle_highlighted()
+  proof_only(toggled.rating.selected == app.rating.selected)
 }

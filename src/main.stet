@@ -42,7 +42,9 @@ fn load(options: Options) -> State {
     fail Failure { message: "can't read the choices: {e}" }
   }
 
-  State { app: App { ..App.new(rating), missing_count: file.missing.size }, file }
+  var app = App.new(rating)
+  app.missing_count = file.missing.size
+  State { app, file }
 }
 
 // A save that fails is tried again, so the user can carry on while they free some space.

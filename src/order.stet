@@ -16,8 +16,41 @@ pub fn Order.next(self) -> Order {
   }
 }
 
+// Says nothing of the search's own order, which doesn't depend on the rating.
+pub spec fn Order.is_kept_by(self, rows: [Size], rating: Rating) -> Bool {
+  (every index in rows { index < rating.gaugings.size }) and every later in 0..rows.size {
+    every earlier in 0..later { @allows(rows[earlier], rows[later], rating) }
+  }
+}
+
+// Whether the gauging `above` may be listed above the gauging `below`.
+spec fn Order.allows(self, above: Size, below: Size, rating: Rating) -> Bool {
+  require above < rating.gaugings.size and below < rating.gaugings.size
+
+  match self {
+    :as_found => true
+    :by_stage => rating.stage(above) <= rating.stage(below)
+      and if rating.stage(above) == rating.stage(below) { above <= below }
+    :by_deviation => match (rating.deviation(above), rating.deviation(below)) {
+      (some(ours), some(theirs)) => not (ours.abs() < theirs.abs())
+        and if ours.abs() == theirs.abs() { above <= below }
+      (none, some(_)) => rating.has_curve(above)
+      (some(_), none) => not rating.has_curve(below)
+      (none, none) => if rating.has_curve(above) == rating.has_curve(below) {
+        above <= below
+      } else {
+        rating.has_curve(above)
+      }
+    }
+  }
+}
+
 // Ties go by index, as they do with no search, so it doesn't matter what order the rows were in.
 pub fn Order.sorted(self, take rows: List<Size>, rating: Rating) -> List<Size> {
+  proved require every index in rows { index < rating.gaugings.size }
+  claim is_permutation(result, old rows) and @is_kept_by(result, rating)
+  claim if self is :as_found { result == old rows }
+
   match self {
     :as_found => rows
     :by_stage => rows.sorted_by(index => (rating.stage(index), index))
@@ -26,15 +59,21 @@ pub fn Order.sorted(self, take rows: List<Size>, rating: Rating) -> List<Size> {
 }
 
 // The worst gauging has the lowest rank. One that's off its curve is worse than any deviation, even
-// an infinite one, and one that has no curve is last.
-fn deviation_rank(rating: Rating, index: Size) -> (Int, F64) {
-  if rating.deviation(index) is some(percent) { return (1, -percent.abs()) }
-  if rating.has_curve(index) { (0, 0.0) } else { (2, 0.0) }
+// an infinite one, and one that has no curve is last. Unlike floats, the bits have an order for
+// every value.
+fn deviation_rank(rating: Rating, index: Size) -> (Int, u64) {
+  if rating.deviation(index) is some(percent) { return (1, ~percent.abs().ordered_bits()) }
+  if rating.has_curve(index) { (0, 0) } else { (2, 0) }
 }
 
 // Sorts the rows again after the rating has changed. The cursor stays with its gauging, so that a
 // second Enter takes back the first.
 pub fn Order.restore(self, edit rows: List<Size>, edit cursor: Size, rating: Rating) {
+  proved require every index in rows { index < rating.gaugings.size }
+  claim is_permutation(rows, old rows) and @is_kept_by(rows, rating)
+  claim rows.get(cursor) == (old rows).get(old cursor)
+  claim if self is :as_found { rows == old rows and cursor == old cursor }
+
   if self is :as_found { return }
 
   highlighted = rows.get(cursor)

@@ -77,6 +77,8 @@ pub fn Rating.segment_of(self, index: Size) -> Size {
 // Whether this gauging's segment has a curve.
 pub fn Rating.has_curve(self, index: Size) -> Bool {
   require index < @gaugings.size
+  claim result
+    == (fit_selected(@gaugings, @selected, @shifts, @breaks)[@segment_of(index)].fit is :fitted(_))
 
   @segments[@segment_of(index)].fit is :fitted(_)
 }

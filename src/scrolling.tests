@@ -104,7 +104,8 @@ test "after any keys, the highlight is in view and the marks are on the toggled 
   steps: [Step; 16],
 ) {
   years = List.filled_by(row_count, year_of)
-  var app = App { ..long_app(), cursor: start }, model = Model { found: years, cursor: start }
+  var app = long_app(), model = Model { found: years, cursor: start }
+  app.cursor = start
   var session = ui.Session.new((80, 16))
   var frame = render(edit session, edit app)
   for step in steps {

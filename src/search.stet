@@ -42,11 +42,13 @@ fn Fragment.new(word: Str) -> Fragment {
 pub fn Query.find(self, gaugings: [Gauging]) -> List<Size> {
   claim every index in result { index < gaugings.size }
   claim every index, gauging in gaugings { result.has(index) == (@score(gauging) is not none) }
+  claim result.all_distinct(index => index)
 
   var scored = List<(Size, Int)>()
   for index, gauging in gaugings {
     // The list has only matches, and every match so far.
     invariant every entry in scored { entry.0 < index and @score(gaugings[entry.0]) is not none }
+    invariant scored.all_distinct(entry => entry.0)
     invariant every at in 0..index {
       if @score(gaugings[at]) is not none {
         any entry in scored { entry.0 == at }
