@@ -53,19 +53,19 @@ Type `2024`, and press Ctrl-T and Escape. The one curve misses 2024-07-10 by -12
 - `rms` is the root mean square of a segment's selected deviations. Watch it as you try a break in different places.
 
 ## What's proved
-These hold for every input, in any call that returns.
-- **Stages.** A gauging's stage is the recorded one, plus the millimetres of every shift from its date or before. So adding a shift moves each stage on or after its date by exactly its millimetres, and no earlier stage. Removing one takes back exactly that.
-- **Three gaugings.** No segment is fitted with fewer than three selected gaugings of its own, and it then has no curve.
-- **Toggles.** A toggle changes the selection of that gauging and no other. Toggling it twice restores the selection and the curves. Toggling at the cursor twice restores the selection, even if the first toggle moves the rows.
-- **Each curve** is always the one fitted to just its segment's selected gaugings, at their current stages. A gauging's deviation is worked out from its segment's curve and its current stage, by a formula that's only tested. Any curve rises, and its offset is below every stage that it was fitted to. The fit complains of no flow just when a selected gauging has none, and of too few stages only when there are fewer than three different ones. That it's the best curve, and that the other two reasons for no curve are true, is only tested.
-- **Segments.** A gauging is in the segment that its current stage gives, and in the lower one at a break. It has no pull on any segment below its own. A higher segment has no curve if the one below has none. Otherwise its fit is told to start from that curve's flow at the break, and any offset is from 1 mm to 100 m below the break. That the two flows then agree, and the rms, are only tested.
-- **Breaks.** The break form adds the stage that was read from it just if that's within ±1,000 km, isn't there already and wouldn't be the fourth. Otherwise it changes nothing in the rating. It removes only the break at its cursor, and never changes the selection, the shifts or the search. No toggle, shift or search changes a break. Which reason a refusal gives is only tested.
-- **Actions.** Toggling the row at the cursor, or all that were found, changes just those gaugings. A search changes no selection, shift or curve. The datum form adds the shift that was typed if its date and millimetres are valid, and otherwise changes nothing in the rating. It removes only the shift at its cursor. That each key runs its action, and that the cursor is on the highlighted row, are only tested.
-- **Searches** list just the gaugings that match what's typed, each once, in every order and after every action. What counts as a match, including when a number belongs to a word, and that the best comes first, are only tested.
-- **Orders.** By stage or by deviation, the rows are always in order of their current values, with "off curve" first and `-` last, and with ties in the order that the gaugings were loaded in. Changing the order moves the cursor to the first row, and changes no selection, search, shift, break or curve. A search keeps the order, and a toggle, shift or break keeps both the order and the gauging at the cursor. That gaugings are loaded in date order, which order comes next, and that it's neither saved nor printed, are only tested.
-- **Saved choices.** What's to be saved is exactly the shifts, the breaks, the selected gaugings and any missing ones that are passed in, apart from those that are just like a row that's left out. A restored rating has exactly the gaugings, shifts and breaks that it was given, and only saved gaugings are selected. Each saved gauging is selected again, or is reported missing if no row is left for it. Telling gaugings apart by their five values, carrying the missing ones to the next save, and that a save and a restore together give back the selection, are only tested.
+The proofs cover what the picker works out, for every input. The rest is only tested: which action each key runs, what's drawn and printed, and the reading and writing of files. The proofs don't rule out a crash, except in turning a flow or a deviation into text.
 
-Writing out a flow or a deviation is also proved never to panic. That the digits are right is only tested.
+- **Stages.** A shift moves every stage on or after its date by exactly its millimetres, and no earlier stage. Shifts add up, and deleting one takes back just that one.
+- **Toggles.** A toggle changes just the highlighted gauging, or for Ctrl-T just those that were found. Toggling a gauging twice restores the selection and the curves. A second Enter takes back the first, even if the rows have moved.
+- **Three gaugings.** No segment is fitted with fewer than three selected gaugings of its own. It has a curve only if they're at three or more different stages, and all have some flow. With no breaks, the whole rating is one segment.
+- **Curves** are never out of date. Each is fitted to just its segment's selected gaugings, at their current stages. It rises, and its offset is below all those stages. That it's the best fit, and that gaugings which suit a curve do get one, are only tested.
+- **Deviations** come from the gauging's current stage and its segment's current curve. The percentage itself, and the rms, are only tested.
+- **Segments.** A gauging is in the segment that its current stage gives, and in the lower one at a break. It has no pull on any segment below its own. A segment has no curve if the one below has none. That neighbouring curves meet at their break is only tested.
+- **The dialogs** add the shift or break that you typed if it's valid, and otherwise leave the rating alone. A valid break is within ±1,000 km, isn't there already and wouldn't be the fourth. Delete removes just the highlighted shift or break. The reason given for a refusal is only tested.
+- **Searches** list just the gaugings that match, each once, in every order and after every action. What counts as a match, and that the best comes first, are only tested.
+- **Orders.** By stage or by deviation, the rows are always in order of their current values, with "off curve" first and `-` last. Ctrl-O highlights the first row. Nothing else changes which order you're in, and a toggle, shift or break keeps the highlight on its gauging. That ties are in date order, and which order comes next, are only tested.
+- **No side effects.** Toggles change no shift or break, shifts change no selection or break, and breaks change no selection or shift. None of them changes the search. A search or Ctrl-O changes no selection, shift, break or curve.
+- **Saved choices** are proved only in part. The choices that are made ready for saving have every shift, break and selected gauging, and no gauging that you left out. When choices are applied to a CSV file, only saved gaugings are selected, and each is either selected or counted as missing. That reopening gives back your selection, shifts and breaks, and that missing gaugings are warned of and kept for later, are only tested.
 
 ## What's only tested
 - **The fit's arithmetic.** On up to 40 generated gaugings, a curve or a reason for none is compared with a plain scan of the offsets, with and without a flow to start from. On generated segments, neighbours agree at their break to a part in a billion (or a million, for any stages and flows at all), and the flow rises at every millimetre.
