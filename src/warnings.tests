@@ -82,3 +82,81 @@ test "a note of two lines with few commas, or of one line with many, brings no w
   expect outcome.screen.contains("0 of 2 selected")
   expect outcome.shown.is_empty() and outcome.stderr.is_empty()
 }
+
+// What the screen has room for of a list of warnings.
+fn shortened(lines: [Text]) -> List<Text> {
+  if lines.size <= 3 { copy lines } else { lines[..3] + ["and {lines.size - 3} more"] }
+}
+
+// Where a row's three cells of text stand among its numbers.
+table Layout | cells: Str {
+  text_first | "SITE,PARTY,NOTES,NUMBERS"
+  text_last  | "NUMBERS,SITE,PARTY,NOTES"
+  notes_last | "SITE,PARTY,NUMBERS,NOTES"
+}
+
+fn Layout.line(self, texts: [Str], numbers: Str) -> Text {
+  @cells
+    .replace("SITE", texts[0])
+    .replace("PARTY", texts[1])
+    .replace("NOTES", texts[2])
+    .replace("NUMBERS", numbers)
+}
+
+// Writes a full row on each line from the second, with a ditto mark for each true. Unless the file
+// is refused, each line's gauging has to be in the table, or among the lines that a warning names.
+fn expect_none_hidden(layout: Layout, dittos: [[Bool; 3]]) {
+  var lines: List<Text> = [layout.line(["site", "party", "notes"], "date,stage,discharge")]
+  for marks in dittos {
+    texts: List<Str> = marks.map(is_ditto => if is_ditto { "\"" } else { "x" })
+    lines.push(layout.line(texts, "{2001 + lines.size}-01-10,0.5,1"))
+  }
+
+  outcome = session(lines.join("\n"))
+  if outcome.exit_code == 1 {
+    expect Log.lines.any(message => message.contains("can't read the gaugings"))
+    return
+  }
+
+  spans = outcome.stderr.map(warning => warning.words().filter_map(word => word.to_int()))
+  for line in 2..=lines.size {
+    expect outcome.screen.contains("[ ] {2000 + line}-01-10")
+      or spans.any(span => span[0] <= line <= span[1])
+  }
+}
+
+test "no ditto marks in two neighbouring rows hide a gauging in silence" {
+  dittos = List.filled_by(2, _ => [each(false, true), each(false, true), each(false, true)])
+  expect_none_hidden(each(Layout.all), dittos)
+}
+
+test "no ditto marks anywhere hide a gauging in silence" (layout: Layout, dittos: [[Bool; 3]; 4]) {
+  expect_none_hidden(layout, dittos)
+}
+
+type UpToTwo = Int where 0 <= it <= 2
+type Commas = Int where 3 <= it <= 7
+type Note { empty_rows_above: UpToTwo, line_breaks: UpToTwo, commas: Commas }
+
+test "a row is warned of, by its lines, if one cell has a line break and the headings' commas" (
+  notes: [Note; 8],
+  has_seventh_column: Bool,
+) {
+  ending = each("\n", "\r\n")
+  (extra, separators) = if has_seventh_column { (",", 6) } else { ("", 5) }
+  var csv = "{ending}site,party,date,stage,discharge,\"notes,{ending}if any\"{extra}{ending}"
+  var expected = List<Text>()
+  for note in notes {
+    csv.add(",,{ending}".repeat(note.empty_rows_above))
+    first = csv.count("\n") + 1
+    cell = "a,".repeat(note.commas) + "{ending}b".repeat(note.line_breaks)
+    csv.add("Ford,\"Reid, Oba\",2024-01-10,0.5,1,\"{cell}\"{extra}{ending}")
+    if note.line_breaks > 0 and note.commas >= separators {
+      expected.push(joined(first, first + note.line_breaks))
+    }
+  }
+
+  outcome = session(csv)
+  expect outcome.screen.contains("0 of 8 selected")
+  expect outcome.stderr == expected and outcome.shown == shortened(expected)
+}
