@@ -1,6 +1,7 @@
 # Notes
 
 ## Open questions about the spec
+- Is a second test for joined rows wanted? The ticket gives one, that a cell has a line break and the headings' commas. But with dittos under site, party and notes in two rows, no cell has that many, and a gauging is hidden. To keep rule 19, a row is also warned of if two of its lines each have that many commas.
 - When a toggle, a shift or a break puts the rows in a new order, should the highlight stay on its gauging, or on its row? For now it stays on its gauging, so that a second Enter takes back the first (rule 3). The table scrolls if it has to, so the worst rows may then be out of sight.
 
 ## Rules that must always hold
@@ -22,6 +23,7 @@
 16. By stage or by deviation, the rows are always in order of their current values.
 17. Every order lists just the gaugings that the search finds, each once.
 18. Ctrl-O never changes the selection, the search, a curve, or what's saved or printed.
+19. When quote marks join two full rows into one, I'm always warned.
 
 ## Other rules
 - The fit is least squares on the logarithm of the discharge, with every selected gauging weighted alike. The offset is a whole number of millimetres, from 1 mm to 100 m below the lowest selected stage. Above a break, it's that far below the break, and the curve is the best of those that start from the flow that the segment below gives there.
@@ -41,6 +43,8 @@
 - A word and its number, as in `site 2`, are ranked and underlined by the site or party that has both. The number is compared as written, so `site 2` doesn't pair with Site 02.
 - The CSV file is UTF-8 with commas. Its columns may be in any order and case, and others are ignored, even if their headings repeat. If one of the five is repeated, in any case, the file is refused and the message names it. Dates are YYYY-MM-DD. A file with a bad row, or with no gaugings, is refused whole.
 - A row is skipped if its cells are all empty or only spaces, however many it has, and even above the headings. Tabs, line breaks, and no-break or zero-width spaces count as spaces. A message's line number counts the skipped rows.
+- The headings are checked for a hidden gauging like any other row. A lone CR in a cell counts as a line break for that, though it doesn't add to the line numbers.
+- Warnings are written to standard error at Ctrl-Q, even if the last save then fails. Like the curve, they aren't written after Ctrl-C or a signal.
 - A discharge can't be negative. A recorded stage or a shift beyond ±1,000 km is refused, so that sums stay exact.
 - A saved selection knows a gauging by all five of its values. One that's since been edited or removed is left out of the fit, with a warning. It stays in the choices file until it's deleted there by hand, so opening the wrong CSV file loses nothing. The exception is a removed duplicate, which is forgotten if a row just like it is taken out of the fit.
 - A choices file names the breaks only while there are some. If they've been edited by hand, and aren't up to three different stages, lowest first, it can't be read.

@@ -28,6 +28,15 @@ A number (a word of digits alone) may belong to the word straight before it, unl
 
 In the demo, Ctrl-T selects everything, and the deviations are wild, because the staff was reset in March 2025. Press Ctrl-D, and enter `2025-03-01` and `60`. One bad gauging now stands out: type `2024-01` and press Enter to take it out.
 
+## Warnings
+Warnings are shown under the table, three at most of each kind, and then a count of the rest. When you quit, they're all written to standard error, before the curve. They don't change the exit code.
+
+**A row that may hide a gauging.** In a CSV file, all that's between two quote marks is one cell, so two ditto marks (`"`) can join rows into one. The file is read that way, with a warning for each row that has a cell with a line break and at least as many commas as separate the headings:
+
+    Lines 3 to 4 are read as one row, which may hide a gauging.
+
+Dittos in neighbouring columns can spread those commas over several cells, so a row also gets the warning if two of its lines each have that many. To clear it, write out what the dittos stand for. If the cell is a real note, put it on one line.
+
 ## Ordering the rows
 The picker opens in date order, with the best match first during a search. Ctrl-O steps through two more orders, which the count beside the search names, and highlights the first row.
 

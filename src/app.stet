@@ -6,6 +6,7 @@ import ./order { Order }
 import ./rating { Rating }
 import ./search { Query }
 import ./segments { Breaks }
+import ./warnings { Warnings }
 
 pub type App {
   pub readonly rating: Rating,
@@ -21,6 +22,8 @@ pub type App {
   pub datum_form: DatumForm? = none,
   // This is none unless the break dialog is open.
   pub break_form: BreakForm? = none,
+  // What was amiss in the files when they were opened.
+  pub warnings: Frozen<Warnings> = Frozen.of(Warnings.new()),
   // How many of the saved selection's gaugings the CSV file no longer lists.
   pub missing_count: Size = 0,
   // Why the latest choices aren't saved.

@@ -40,11 +40,10 @@ fn tidied(text: Str) -> Text {
 
   // Invalid CSV is left for from_csv to refuse, so that the first fault is the one it reports.
   while rows.next() catch _ { false } {
-    is_blank = rows.row.all(cell => cell.is_blank())
-    if has_headings and not is_blank { continue }
+    if has_headings and not is_blank(rows.row) { continue }
     first = rows.line - 1
-    for at in first..=first + rows.row.sum(cell => cell.count("\n")) { lines[at] = "\n" }
-    if not is_blank {
+    for at in first..last_line(rows) { lines[at] = "\n" }
+    if not is_blank(rows.row) {
       lines[first] = heading_line(rows.row, rows.line)
       has_headings = true
     }
@@ -72,3 +71,39 @@ fn heading_line(headings: [Text], line: Size) -> Text {
   csv.add_exact_row(edit written, names, ',')
   written
 }
+
+// A row in which quote marks, such as two dittos, may have swallowed another.
+pub data JoinedRow { first_line: Size, last_line: Size }
+
+// The headings are looked at too, since they can swallow the first gauging.
+pub fn joined_rows(text: Str) -> List<JoinedRow> {
+  var rows = csv.reader(text, ','), joined = List<JoinedRow>(), heading_commas: Int? = none
+  while rows.next() {
+    if is_blank(rows.row) { continue }
+    commas = heading_commas else rows.row.size - 1
+    heading_commas = commas
+    if may_hide_row(rows.row, commas) {
+      joined.push(JoinedRow { first_line: rows.line, last_line: last_line(rows) })
+    }
+  }
+
+  joined
+}
+
+const line_break = ascii_set("\r\n")
+
+// A full row has this many commas between its cells.
+fn may_hide_row(cells: [Text], commas: Int) -> Bool {
+  broken = cells.filter(cell => cell.find_in(line_break) is not none)
+  if broken.is_empty() { return false }
+  if broken.any(cell => cell.count(",") >= commas) { return true }
+
+  // Dittos in neighbouring columns quote the comma between them, which leaves the cell that joins
+  // two full rows with too few.
+  cells.join(",").split_in(line_break).count(line => line.count(",") >= commas) >= 2
+}
+
+fn is_blank(cells: [Text]) -> Bool { cells.all(cell => cell.is_blank()) }
+
+// The line on which the reader's current row ends.
+fn last_line(rows: csv.Reader) -> Size { rows.line + rows.row.sum(cell => cell.count("\n")) }

@@ -8,8 +8,9 @@ import terminal
 import extra/term_ui as ui
 import ./app { App }
 import ./choices_file { ChoicesFile }
-import ./gauging { Gauging }
+import ./gauging { Gauging, JoinedRow }
 import ./view
+import ./warnings { Warnings }
 import ./wording
 
 // Picks the gaugings that a rating curve is fitted to.
@@ -24,25 +25,30 @@ Options is cli.Cli { gaugings as "GAUGINGS", choices as "CHOICES" }
 const time_to_stop = 5s
 const save_interval = 250ms
 
+type Sheet { gaugings: List<Gauging>, joined_rows: List<JoinedRow> }
 type State { app: App, file: ChoicesFile }
 type Failure { message: LogLine }
 
-fn load_gaugings(path: Path) -> List<Gauging> {
-  gaugings = gauging.from_csv(io.read_text(path)) catch e {
+fn load_sheet(path: Path) -> Sheet {
+  sheet = {
+    text = io.read_text(path)
+    Sheet { gaugings: gauging.from_csv(text), joined_rows: gauging.joined_rows(text) }
+  } catch e {
     fail Failure { message: "can't read the gaugings: {e}" }
   }
 
-  if gaugings.is_empty() { fail Failure { message: "that file has no gaugings" } }
-  gaugings
+  if sheet.gaugings.is_empty() { fail Failure { message: "that file has no gaugings" } }
+  sheet
 }
 
 fn load(options: Options) -> State {
-  gaugings = load_gaugings(options.gaugings.path())
+  Sheet { gaugings, joined_rows } = load_sheet(options.gaugings.path())
   (file, rating) = choices_file.open(options.choices.path(), gaugings) catch e {
     fail Failure { message: "can't read the choices: {e}" }
   }
 
   var app = App.new(rating)
+  app.warnings = Frozen.of(Warnings.new(joined_rows))
   app.missing_count = file.missing.size
   State { app, file }
 }
@@ -84,6 +90,10 @@ fn run(options: Options) -> ui.Ending {
   var state = load(options)
   ending = run_on_screen(options.choices.path(), edit state) catch e {
     fail Failure { message: "can't use the terminal: {e}" }
+  }
+
+  if ending is :quit {
+    for line in state.app.warnings.in_full() { io.print_error(line) }
   }
 
   save_or_print(options.choices.path(), edit state)

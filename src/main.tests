@@ -1,7 +1,7 @@
 // These tests run the real main on a fake terminal. Time is simulated, so waiting takes no time.
 import sockets { FakeSignals }
 import system { FakeDisk, FakeEnv, FakeLog, FakeStdin, FakeStdout }
-import unix { FakeTerminal }
+import unix { FakeStderr, FakeTerminal }
 import ./helpers { brook_csv, ford_and_weir_csv, ford_csv, sample_csv }
 import ./rating
 
@@ -20,6 +20,7 @@ with Env = FakeEnv { vars: Map(), arguments: ["river.csv", "choices.json"] },
   Fs, Disk = disk_with_gaugings(),
   Log = FakeLog.new(),
   Signals = FakeSignals.new(),
+  Stderr = FakeStderr.new(),
   Stdin = FakeStdin { input: [], stays_open: true },
   Stdout, Console = FakeStdout.new(),
   Terminal = FakeTerminal.new()
@@ -70,7 +71,7 @@ test "a spreadsheet's empty rows change neither the gaugings nor the curve" {
   Fs.files["river.csv"] = untidy_csv().into_bytes()
   Stdin.after(1s, "\x14{ctrl_q}")
   expect main() == 0 and Stdout.out.ends_with("Q = 0.94298 × (h - 0.033)^2.4175\n")
-  expect load_gaugings("river.csv") == gauging.from_csv(brook_csv)
+  expect load_sheet("river.csv").gaugings == gauging.from_csv(brook_csv)
 }
 
 test "an untidy file with a real fault is refused, and the message says where" {
@@ -88,7 +89,7 @@ test "an untidy file with a real fault is refused, and the message says where" {
 }
 
 fn saved_rating() -> rating.Rating {
-  choices_file.open("choices.json", load_gaugings("river.csv")).1
+  choices_file.open("choices.json", load_sheet("river.csv").gaugings).1
 }
 
 test "the next session carries on from the choices, and applies each shift once" {
@@ -122,7 +123,7 @@ test "quitting prints each segment's line, and the next session has the same bre
   expect printed_after("\x072.2\r\x070.9\r") == "{ford_lines}\n"
   expect printed_after("") == "{ford_lines}\n"
   expect saved_rating() == rating.Rating.with_choices(
-    load_gaugings("river.csv"),
+    load_sheet("river.csv").gaugings,
     List.filled_by(11, at => at < 10),
     [],
     [0.9, 2.2],
@@ -149,7 +150,7 @@ test "the order is neither printed nor saved, and the next session opens in date
   expect printed_after("") == equation
   screen = Stdout.out.utf8_lossy()
   expect screen.contains("10 of 13 selected") and not screen.contains("found, by")
-  expect load_gaugings("river.csv")
+  expect load_sheet("river.csv").gaugings
     .map(row => screen.find_bytes("{row.date}") else panic("{row.date} isn't shown"))
     .is_sorted()
 }

@@ -69,6 +69,7 @@ fn curve_panel(rating: Rating) {
 }
 
 fn warnings(app: App) {
+  for line in app.warnings.shortened() { ui.label(line, style: Style { color: :yellow }) }
   if app.missing_count > 0 {
     count = app.missing_count.with_noun("gauging", "gaugings")
     ui.text(

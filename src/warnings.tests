@@ -72,6 +72,17 @@ test "ditto marks that hide a gauging are warned of, on the screen and at the en
   expect outcome.stdout == "No curve: select at least three gaugings\n" and outcome.exit_code == 0
 }
 
+test "a gauging isn't hidden by neighbouring dittos, the headings, or a line that ends in a CR" {
+  headings = "date,stage,discharge,site,party,notes"
+  (csv, warning) = each(
+    ("{headings}\n2024-01-10,1,1,\",\",\"\n2024-02-10,2,2,\",\",\"\n", joined(2, 3)),
+    ("{headings},\"\n2024-01-10,1,1,a,b,c,\"\n2024-02-10,2,2,a,b,c,\n", joined(1, 2)),
+    ("{headings}\n2024-01-10,1,1,a,b,\"\r2024-02-10,2,2,a,b,\"\n", joined(2, 2)),
+  )
+  outcome = session(csv)
+  expect outcome.screen.contains("0 of 1 selected") and outcome.stderr == [warning]
+}
+
 test "a note of two lines with few commas, or of one line with many, brings no warning" {
   outcome = session("""
     site,party,date,stage,discharge,notes
