@@ -3,8 +3,9 @@ import sockets { FakeSignals }
 import system { FakeDisk, FakeEnv, FakeLog, FakeStdin, FakeStdout }
 import unix { FakeStderr, FakeTerminal }
 import extra/tui
+import ./helpers { ford_csv }
 import ./main
-import ./screen_helpers { ctrl_q }
+import ./screen_helpers { ctrl_q, ctrl_t }
 
 with Env = FakeEnv { vars: Map(), arguments: ["river.csv", "choices.json"] },
   Fs, Disk = FakeDisk.new(),
@@ -170,4 +171,52 @@ test "a row is warned of, by its lines, if one cell has a line break and the hea
   outcome = session(csv)
   expect outcome.screen.contains("0 of 8 selected")
   expect outcome.stderr == expected and outcome.shown == shortened(expected)
+}
+
+fn left_out(count: Str) -> Text {
+  "Left out of the fit: {count} selected earlier, but no longer in the CSV file."
+}
+
+test "a corrected gauging is named as it was saved, until the correction is taken back" {
+  expect session(ford_csv, "2024{ctrl_t}").stderr.is_empty()
+  saved = copy Fs.files["choices.json"]
+
+  corrected = session(ford_csv.replace("Reid,2024-10-10", "Reed,2024-10-10"))
+  lines: List<Text> = [left_out("1 gauging"), "2024-10-10, Ford, Reid, 3.500 m, 246.000 m³/s"]
+  expect corrected.shown == lines and corrected.stderr == lines
+  expect corrected.stdout == "Q = 13.5955 × (h - 0.126)^2.3239\n" and corrected.exit_code == 0
+  expect Fs.files["choices.json"] == saved
+
+  restored = session(ford_csv)
+  expect restored.screen.contains("10 of 11 selected")
+  expect restored.shown.is_empty() and restored.stderr.is_empty()
+}
+
+test "the screen names three removed gaugings, and standard error names them all" {
+  _ = session(ford_csv, "2024{ctrl_t}")
+  rows = lines_of(ford_csv)
+  outcome = session((rows[..6] + rows[11..]).join("\n"))
+  lines: List<Text> = [
+    left_out("5 gaugings"),
+    "2024-06-10, Ford, Reid, 1.600 m, 32.300 m³/s",
+    "2024-07-10, Ford, Reid, 2.100 m, 58.600 m³/s",
+    "2024-08-10, Ford, Reid, 2.500 m, 99.000 m³/s",
+    "2024-09-10, Ford, Reid, 3.000 m, 173.000 m³/s",
+    "2024-10-10, Ford, Reid, 3.500 m, 246.000 m³/s",
+  ]
+  expect outcome.shown == lines[..4] + ["and 2 more"] and outcome.stderr == lines
+  expect outcome.stdout == "Q = 14.0222 × (h - 0.112)^2.4628\n"
+}
+
+test "a row that may hide a gauging is listed before the gaugings that it took out of the fit" {
+  _ = session(ford_csv, "2024{ctrl_t}")
+  outcome =
+    session(ford_csv.replace("Reid,2024-02", "\",2024-02").replace("Reid,2024-03", "\",2024-03"))
+  lines: List<Text> = [
+    joined(3, 4),
+    left_out("2 gaugings"),
+    "2024-02-10, Ford, Reid, 0.400 m, 0.645 m³/s",
+    "2024-03-10, Ford, Reid, 0.600 m, 2.460 m³/s",
+  ]
+  expect outcome.shown == lines and outcome.stderr == lines
 }
