@@ -3,7 +3,10 @@ import sockets { FakeSignals }
 import system { FakeDisk, FakeEnv, FakeLog, FakeStdin, FakeStdout }
 import unix { FakeStderr, FakeTerminal }
 import extra/tui
-import ./helpers { ford_csv }
+import ./choices { Choices }
+import ./datum { Shift }
+import ./gauging { Gauging, Metres }
+import ./helpers { day, ford_csv }
 import ./main
 import ./screen_helpers { ctrl_q, ctrl_t }
 
@@ -219,4 +222,80 @@ test "a row that may hide a gauging is listed before the gaugings that it took o
     "2024-03-10, Ford, Reid, 0.600 m, 2.460 m³/s",
   ]
   expect outcome.shown == lines and outcome.stderr == lines
+}
+
+// Each is a name as it's saved, and as a warning writes it.
+table Name    | saved: Str        | written: Str {
+  plain       | "Müller, O’Neil"  | "Müller, O’Neil"
+  empty       | ""                | ""
+  line_breaks | "a\r\nb\u{2028}c" | "a\u{fffd}\u{fffd}b\u{fffd}c"
+  controls    | "\x1b[31ma\tb"    | "\u{fffd}[31ma\u{fffd}b"
+}
+
+type Day = Int where 10 <= it <= 12
+type Fate = kept | corrected | removed
+
+// There are few values to choose from, so there are ties and duplicates.
+type Selected { day: Day, site: Name, party: Name, metres: UpToTwo, fate: Fate }
+
+fn Selected.gauging(self) -> Gauging {
+  Gauging {
+    site: @site.saved,
+    party: @party.saved,
+    date: day("2024-01-{@day}"),
+    stage: Metres.units(1000 * @metres),
+    discharge: 0.01234,
+  }
+}
+
+fn Selected.row(self) -> Text {
+  flow = if @fate is :corrected { "0.01235" } else { "0.01234" }
+  "\"{@site.saved}\",\"{@party.saved}\",2024-01-{@day},{@metres},{flow}\n"
+}
+
+fn Selected.line(self) -> Text {
+  "2024-01-{@day}, {@site.written}, {@party.written}, {@metres}.000 m, 0.0123 m³/s"
+}
+
+test "each gauging that was selected is either in the fit or named, oldest first" (
+  selection: [Selected; 8],
+) {
+  Fs.files["choices.json"] = Choices {
+    selected: selection.map(selected => selected.gauging()),
+    datum_shifts: [Shift { from: day("2024-01-11"), millimetres: 60 }],
+  }.to_json().into_bytes()
+
+  // Of several saved gaugings that are alike, the first are the ones that get the rows.
+  var kept = selection.filter(selected => selected.fate is :kept).map(selected => selected.line())
+  kept_count = kept.size
+  var lost = List<Text>()
+  for selected in selection {
+    if kept.find(selected.line()) is some(at) {
+      _ = kept.remove(at)
+    } else {
+      lost.push(selected.line())
+    }
+  }
+
+  rows = selection.filter(selected => selected.fate is not :removed).map(selected => selected.row())
+  outcome = session("site,party,date,stage,discharge\nWeir,Tane,2025-01-01,1,1\n{rows.join("")}")
+  expect outcome.screen.contains(" {kept_count} of {rows.size + 1} selected")
+
+  named = [10, 11, 12].flat_map(number => lost.filter(line => line.starts_with("2024-01-{number}")))
+  heading: List<Text> = if lost.is_empty() {
+    []
+  } else {
+    [left_out(lost.size.with_noun("gauging", "gaugings"))]
+  }
+
+  expect outcome.stderr == heading + named and outcome.shown == heading + shortened(named)
+}
+
+test "a gauging with long names takes one line, which is only cut short on the screen" {
+  site = "Long reach ".repeat(1000).trim_suffix(" ")
+  _ = session(ford_csv.replace("Ford,Reid,2025", "{site},Reid,2025"), "2025{ctrl_t}")
+  outcome = session(ford_csv)
+  line = "2025-01-10, {site}, Reid, 0.880 m, 8.900 m³/s"
+  expect outcome.stderr == [left_out("1 gauging"), line]
+  expect outcome.shown == [left_out("1 gauging"), "{line.first_bytes(79)}…"]
 }
