@@ -24,6 +24,7 @@
 17. Every order lists just the gaugings that the search finds, each once.
 18. Ctrl-O never changes the selection, the search, a curve, or what's saved or printed.
 19. When quote marks join two full rows into one, I'm always warned.
+20. A printed curve never leaves out a gauging that I selected without naming it.
 
 ## Other rules
 - The fit is least squares on the logarithm of the discharge, with every selected gauging weighted alike. The offset is a whole number of millimetres, from 1 mm to 100 m below the lowest selected stage. Above a break, it's that far below the break, and the curve is the best of those that start from the flow that the segment below gives there.
@@ -47,5 +48,6 @@
 - Warnings are written to standard error at Ctrl-Q, even if the last save then fails. Like the curve, they aren't written after Ctrl-C or a signal.
 - A discharge can't be negative. A recorded stage or a shift beyond ±1,000 km is refused, so that sums stay exact.
 - A saved selection knows a gauging by all five of its values. One that's since been edited or removed is left out of the fit, with a warning. It stays in the choices file until it's deleted there by hand, so opening the wrong CSV file loses nothing. The exception is a removed duplicate, which is forgotten if a row just like it is taken out of the fit.
+- A missing gauging is named with its stage as it was recorded, without shifts, and its flow as in the table. Those of one day are in the saved order. A line break or other control character in a name is written as `�`, and on the screen a line that's too long ends in an ellipsis.
 - A choices file names the breaks only while there are some. If they've been edited by hand, and aren't up to three different stages, lowest first, it can't be read.
 - A choices file that can't be read, or that another program has changed since it was read, is never overwritten. A failed save is shown and tried again. If it still fails at the end, the choices are printed, and the exit code is 1.

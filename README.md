@@ -37,6 +37,13 @@ Warnings are shown under the table, three at most of each kind, and then a count
 
 Dittos in neighbouring columns can spread those commas over several cells, so a row also gets the warning if two of its lines each have that many. To clear it, write out what the dittos stand for. If the cell is a real note, put it on one line.
 
+**A selected gauging that's no longer in the CSV file.** If you correct or remove its row, it's left out of the fit. Each such gauging is named as it was saved, oldest first:
+
+    Left out of the fit: 1 gauging selected earlier, but no longer in the CSV file.
+    2024-10-10, Ford, Reid, 3.500 m, 246.000 m³/s
+
+To clear the warning, quit, and delete that gauging's entry from `selected` in the choices file. Or put the row back as it was, and it's in the fit again. A corrected row counts as a new gauging, so select it if you want it in the fit, though that alone doesn't clear the warning.
+
 ## Ordering the rows
 The picker opens in date order, with the best match first during a search. Ctrl-O steps through two more orders, which the count beside the search names, and highlights the first row.
 

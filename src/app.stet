@@ -24,8 +24,6 @@ pub type App {
   pub break_form: BreakForm? = none,
   // What was amiss in the files when they were opened.
   pub warnings: Frozen<Warnings> = Frozen.of(Warnings.new()),
-  // How many of the saved selection's gaugings the CSV file no longer lists.
-  pub missing_count: Size = 0,
   // Why the latest choices aren't saved.
   pub save_error: Text? = none,
 }

@@ -48,8 +48,7 @@ fn load(options: Options) -> State {
   }
 
   var app = App.new(rating)
-  app.warnings = Frozen.of(Warnings.new(joined_rows))
-  app.missing_count = file.missing.size
+  app.warnings = Frozen.of(Warnings.new(joined_rows, file.missing))
   State { app, file }
 }
 

@@ -8,6 +8,9 @@ import ./rating { Rating }
 import ./search { Query }
 import ./wording
 
+// The screen lists this many of each kind of warning at most, to leave room for the table.
+const max_listed = 3
+
 // The table remembers each `:fit` width by its position, so Seg would take on that of Deviation.
 table Column | title: Str  | width: ui.Length | align: ui.Align {
   selected   | "Fit"       | :fit             | :left
@@ -69,14 +72,12 @@ fn curve_panel(rating: Rating) {
 }
 
 fn warnings(app: App) {
-  for line in app.warnings.shortened() { ui.label(line, style: Style { color: :yellow }) }
-  if app.missing_count > 0 {
-    count = app.missing_count.with_noun("gauging", "gaugings")
-    ui.text(
-      "Left out of the fit: {count} selected earlier, but no longer in the CSV file.",
-      style: Style { color: :yellow },
-    )
-  }
+  style = Style { color: :yellow }
+  for line in app.warnings.joined_row_lines(max_listed) { ui.text(line, style: style) }
+  if app.warnings.missing_heading() is some(heading) { ui.text(heading, style: style) }
+
+  // Unlike a text, a label takes one line however long the names are.
+  for line in app.warnings.missing_lines(max_listed) { ui.label(line, style: style) }
 
   if app.save_error is some(reason) { ui.text("Not saved: {reason}", style: ui.theme().error) }
 }
