@@ -3,7 +3,7 @@ import extra/term_ui as ui
 import extra/tui { Frame }
 import ./app { App }
 import ./gauging
-import ./helpers { ford_and_weir_csv }
+import ./helpers { ford_and_weir_csv, ford_csv }
 import ./screen_helpers {
   box_of, break_keys, ctrl_d, ctrl_g, ctrl_o, ctrl_t, delete, down, enter, escape, render, rows_of,
   shift_keys, tab,
@@ -160,6 +160,46 @@ test "the highlight follows a toggled gauging, so a second Enter takes back the 
   expect highlighted_month(frame_after([select_2024, keys, enter])) == highlighted_month(before)
   expect frame_after([select_2024, keys, enter.repeat(2)]).runs() == before.runs()
   expect frame_after([select_2024, keys, ctrl_t.repeat(2)]).runs() == before.runs()
+}
+
+const river_csv: Str = embed "../demo/river.csv"
+
+// Expects that the top row on the screen is the highlighted one, and has this date and deviation.
+fn expect_highlight_on_top(frame: Frame, date: Str, deviation: Str) {
+  top = rows_of(frame)[0]
+  expect top.contains(date) and top.ends_with(" {deviation}")
+  expect ui.highlighted_text(frame).contains(date)
+}
+
+test "by deviation, adding or deleting a shift shows and highlights the worst gauging" {
+  shifted = ctrl_t + ctrl_o.repeat(2) + shift_keys("2025-03-01", "60")
+  expect_highlight_on_top(frame_after([shifted], river_csv), "2024-01-18", "-16.7%")
+
+  without_worst = frame_after([shifted, enter], river_csv)
+  expect_highlight_on_top(without_worst, "[ ] 2024-01-18", "-18.1%")
+  expect box_of(without_worst) == ["Q = 14.2583 × (h - 0.122)^1.8375"]
+  expect frame_after([shifted, enter, enter], river_csv).text().contains("24 of 24 selected")
+
+  unshifted = frame_after([shifted, enter, enter, ctrl_d, tab, tab, delete], river_csv)
+  expect_highlight_on_top(unshifted, "2025-05-07", "+32.8%")
+}
+
+test "by deviation, Ctrl-T and a break highlight the first row, but a refused break doesn't" {
+  selected = "{ctrl_o.repeat(2)}2024{ctrl_t}"
+  expect_highlight_on_top(frame_after([selected], ford_csv), "2024-07-10", "-12.4%")
+
+  refused = "{selected}{down.repeat(3)}{break_keys("x")}{escape}"
+  expect highlighted_month(frame_after([refused], ford_csv)) == "24-10"
+  expect_highlight_on_top(
+    frame_after([refused, break_keys("0.9")], ford_csv),
+    "2024-05-10",
+    "+11.5%",
+  )
+}
+
+test "by stage, the highlight stays on its gauging as a shift moves it to the next row" {
+  frame = frame_after([ctrl_o, down.repeat(3), shift_keys("2025-01-01", "60")], ford_csv)
+  expect highlighted_month(frame) == "25-01" and month_in(rows_of(frame)[4]) == "25-01"
 }
 
 test "Ctrl-O does nothing while a dialog is open" {
