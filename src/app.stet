@@ -73,12 +73,20 @@ pub fn App.new(take rating: Rating) -> App {
   App { rating, query, found }
 }
 
-// Nothing differs but the rating and the order of the rows, and the same gauging is highlighted.
+// Nothing differs but the rating, the order of the rows and the highlight.
 spec fn App.keeps_rows_of(self, before: App) -> Bool {
   identical(self, App { ..before, rating: @rating, found: @found, cursor: @cursor })
     and is_permutation(@found, before.found)
-    and @found.get(@cursor) == before.found.get(before.cursor)
     and if @order is :as_found { @found == before.found and @cursor == before.cursor }
+}
+
+spec fn App.keeps_highlight_of(self, before: App) -> Bool {
+  @found.get(@cursor) == before.found.get(before.cursor)
+}
+
+// Where the highlight belongs after Ctrl-T, or a change to the shifts or breaks.
+spec fn App.highlights_worst_or_same(self, before: App) -> Bool {
+  if @order is :by_deviation { @cursor == 0 } else { @keeps_highlight_of(before) }
 }
 
 pub fn App.search(edit self, typed: Str) {
@@ -100,7 +108,7 @@ pub fn App.step_order(edit self) {
 }
 
 pub fn App.toggle_highlighted(edit self) {
-  claim @keeps_rows_of(old self)
+  claim @keeps_rows_of(old self) and @keeps_highlight_of(old self)
   claim identical(@rating.gaugings, old @rating.gaugings)
     and @rating.shifts == old @rating.shifts
     and @rating.breaks == old @rating.breaks
@@ -113,7 +121,7 @@ pub fn App.toggle_highlighted(edit self) {
 }
 
 pub fn App.toggle_found(edit self) {
-  claim @keeps_rows_of(old self)
+  claim @keeps_rows_of(old self) and @highlights_worst_or_same(old self)
   claim identical(@rating.gaugings, old @rating.gaugings)
     and @rating.shifts == old @rating.shifts
     and @rating.breaks == old @rating.breaks
@@ -147,9 +155,11 @@ pub fn App.submit_shift(edit self) {
     and @rating.selected == old @rating.selected
     and @rating.breaks == old @rating.breaks
   claim if old @datum_form is some(form) and form.shift() returns shift {
-    @rating.shifts == old @rating.shifts + [shift] and @datum_form is none
+    @rating.shifts == old @rating.shifts + [shift]
+      and @datum_form is none
+      and @highlights_worst_or_same(old self)
   } else {
-    identical(@rating, old @rating)
+    identical(self, App { ..old self, datum_form: @datum_form })
   }
 
   edit form = @datum_form else return
@@ -171,8 +181,9 @@ pub fn App.remove_highlighted_shift(edit self) {
     and @rating.breaks == old @rating.breaks
   claim if old @datum_form is some(form) {
     @rating.shifts == (old @rating.shifts)[..form.cursor] + (old @rating.shifts)[form.cursor + 1..]
+      and @highlights_worst_or_same(old self)
   } else {
-    @rating.shifts == old @rating.shifts
+    identical(self, old self)
   }
 
   form = @datum_form else return
@@ -215,8 +226,9 @@ pub fn App.submit_break(edit self) {
       and @rating.breaks.has(stage)
       and (every earlier in old @rating.breaks { @rating.breaks.has(earlier) })
       and @break_form is none
+      and @highlights_worst_or_same(old self)
   } else {
-    identical(@rating, old @rating)
+    identical(self, App { ..old self, break_form: @break_form })
   }
 
   edit form = @break_form else return
@@ -237,8 +249,9 @@ pub fn App.remove_highlighted_break(edit self) {
     and @rating.shifts == old @rating.shifts
   claim if old @break_form is some(form) {
     @rating.breaks == (old @rating.breaks)[..form.cursor] + (old @rating.breaks)[form.cursor + 1..]
+      and @highlights_worst_or_same(old self)
   } else {
-    @rating.breaks == old @rating.breaks
+    identical(self, old self)
   }
 
   form = @break_form else return

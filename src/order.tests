@@ -159,7 +159,13 @@ test "the highlight follows a toggled gauging, so a second Enter takes back the 
   before = frame_after([select_2024, keys])
   expect highlighted_month(frame_after([select_2024, keys, enter])) == highlighted_month(before)
   expect frame_after([select_2024, keys, enter.repeat(2)]).runs() == before.runs()
-  expect frame_after([select_2024, keys, ctrl_t.repeat(2)]).runs() == before.runs()
+}
+
+test "a second Ctrl-T takes back the first, but for the highlight by deviation" {
+  (presses, moves) = (each(1, 2), down.repeat(each(0..13)))
+  keys = ctrl_o.repeat(presses)
+  expect frame_after([select_2024, keys, moves, ctrl_t.repeat(2)]).runs()
+    == frame_after([select_2024, keys, if presses == 2 { "" } else { moves }]).runs()
 }
 
 const river_csv: Str = embed "../demo/river.csv"

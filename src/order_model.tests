@@ -170,9 +170,16 @@ test "after any keys, the rows are those that were found, in order of their curr
   session.send_keys(ctrl_o.repeat(model.presses))
   for step in steps {
     if step is :search(_) { session.send_keys(escape) }
+    before = copy model
     session.send_keys(model.take_step(step, edit highlighted))
     frame = render(edit session, edit app)
     rows = model.rows()
+
+    // By deviation, the worst is shown after any change to the rating but that of Enter.
+    if model.presses % 3 == 2 and step is not :toggle and model.rating() != before.rating() {
+      highlighted = rows.first()
+    }
+
     expect app.found == rows and app.rating == model.rating() and app.typed == model.typed
 
     note = ["", ", by stage", ", by deviation"][model.presses % 3]
