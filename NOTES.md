@@ -2,7 +2,6 @@
 
 ## Open questions about the spec
 - Is a second test for joined rows wanted? The ticket gives one, that a cell has a line break and the headings' commas. But with dittos under site, party and notes in two rows, no cell has that many, and a gauging is hidden. To keep rule 19, a row is also warned of if two of its lines each have that many commas.
-- When a toggle, a shift or a break puts the rows in a new order, should the highlight stay on its gauging, or on its row? For now it stays on its gauging, so that a second Enter takes back the first (rule 3). The table scrolls if it has to, so the worst rows may then be out of sight.
 
 ## Rules that must always hold
 1. A datum shift moves every stage recorded on or after its date by exactly the millimetres that I gave, and leaves earlier stages alone.
@@ -25,6 +24,7 @@
 18. Ctrl-O never changes the selection, the search, a curve, or what's saved or printed.
 19. When quote marks join two full rows into one, I'm always warned.
 20. A printed curve never leaves out a gauging that I selected without naming it.
+21. By deviation, Ctrl-T and adding or deleting a shift or break highlight the first row, and so show it. After Enter, and in the other orders, the highlight stays on its gauging. A refused entry or a cancelled dialog moves nothing.
 
 ## Other rules
 - The fit is least squares on the logarithm of the discharge, with every selected gauging weighted alike. The offset is a whole number of millimetres, from 1 mm to 100 m below the lowest selected stage. Above a break, it's that far below the break, and the curve is the best of those that start from the flow that the segment below gives there.

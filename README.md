@@ -50,7 +50,7 @@ The picker opens in date order, with the best match first during a search. Ctrl-
 - **By stage,** lowest first, with the shifts applied. Read the deviations from low water to flood, to see where a break belongs.
 - **By deviation,** largest first, whatever its sign, and selected or not. Rows that are "off curve" come before all others, and those that show `-` come last.
 
-In both, ties are in date order, and a search only narrows the rows. They're put in order afresh after each toggle, shift or break. The highlight stays on its gauging, so a second Enter takes back the first.
+In both, ties are in date order, and a search only narrows the rows. They're put in order afresh after each toggle, shift or break. By deviation, Ctrl-T and adding or deleting a shift or break highlight the first row, so that you see the worst. Otherwise the highlight stays on its gauging, so a second Enter takes back the first.
 
 ## Segments
 One curve may not follow a river from its riffle into the channel and over the banks. Up to three breaks, at stages that you choose, divide the rating into segments, each with a curve of its own.
@@ -79,7 +79,7 @@ The proofs cover what the picker works out, for every input. The rest is only te
 - **Segments.** A gauging is in the segment that its current stage gives, and in the lower one at a break. It has no pull on any segment below its own. A segment has no curve if the one below has none. That neighbouring curves meet at their break is only tested.
 - **The dialogs** add the shift or break that you typed if it's valid, and otherwise leave the rating alone. A valid break is within ±1,000 km, isn't there already and wouldn't be the fourth. Delete removes just the highlighted shift or break. The reason given for a refusal is only tested.
 - **Searches** list just the gaugings that match, each once, in every order and after every action. What counts as a match, and that the best comes first, are only tested.
-- **Orders.** By stage or by deviation, the rows are always in order of their current values, with "off curve" first and `-` last. Ctrl-O highlights the first row. Nothing else changes which order you're in, and a toggle, shift or break keeps the highlight on its gauging. That ties are in date order, and which order comes next, are only tested.
+- **Orders.** By stage or by deviation, the rows are always in order of their current values, with "off curve" first and `-` last. Ctrl-O highlights the first row. Nothing else changes which order you're in, and a refused shift or break moves nothing. By deviation, Ctrl-T and adding or deleting a shift or break highlight the first row. After Enter, and in the other orders, the highlight stays on its gauging. That ties are in date order, and which order comes next, are only tested.
 - **No side effects.** Toggles change no shift or break, shifts change no selection or break, and breaks change no selection or shift. None of them changes the search. A search or Ctrl-O changes no selection, shift, break or curve.
 - **Saved choices** are proved only in part. The choices that are made ready for saving have every shift, break and selected gauging, and no gauging that you left out. When choices are applied to a CSV file, only saved gaugings are selected, and each is either selected or counted as missing. That reopening gives back your selection, shifts and breaks, and that missing gaugings are warned of and kept for later, are only tested.
 

@@ -130,7 +130,7 @@ pub fn App.toggle_found(edit self) {
   }
 
   @rating.toggle_each(Set.of(@found))
-  @order.restore(edit @found, edit @cursor, @rating)
+  @order.restore_showing_worst(edit @found, edit @cursor, @rating)
 }
 
 fn DatumForm.shift(self) -> Shift {
@@ -169,7 +169,7 @@ pub fn App.submit_shift(edit self) {
   }
 
   @rating.add_shift(shift)
-  @order.restore(edit @found, edit @cursor, @rating)
+  @order.restore_showing_worst(edit @found, edit @cursor, @rating)
   @datum_form = none
 }
 
@@ -188,7 +188,7 @@ pub fn App.remove_highlighted_shift(edit self) {
 
   form = @datum_form else return
   @rating.remove_shift(form.cursor)
-  @order.restore(edit @found, edit @cursor, @rating)
+  @order.restore_showing_worst(edit @found, edit @cursor, @rating)
   @datum_form = none
 }
 
@@ -238,7 +238,7 @@ pub fn App.submit_break(edit self) {
   }
 
   @rating.add_break(stage)
-  @order.restore(edit @found, edit @cursor, @rating)
+  @order.restore_showing_worst(edit @found, edit @cursor, @rating)
   @break_form = none
 }
 
@@ -256,7 +256,7 @@ pub fn App.remove_highlighted_break(edit self) {
 
   form = @break_form else return
   @rating.remove_break(form.cursor)
-  @order.restore(edit @found, edit @cursor, @rating)
+  @order.restore_showing_worst(edit @found, edit @cursor, @rating)
   @break_form = none
 }
 

@@ -80,3 +80,12 @@ pub fn Order.restore(self, edit rows: List<Size>, edit cursor: Size, rating: Rat
   rows = @sorted(rows, rating)
   if highlighted is some(index) { cursor = rows.find(index) else panic("a sort loses no row") }
 }
+
+// Like `restore`, but by deviation the cursor goes to the worst gauging. Any change but a single
+// toggle needs this, or the table could scroll that gauging out of sight.
+pub fn Order.restore_showing_worst(self, edit rows: List<Size>, edit cursor: Size, rating: Rating) {
+  proved require every index in rows { index < rating.gaugings.size }
+
+  @restore(edit rows, edit cursor, rating)
+  if self is :by_deviation { cursor = 0 }
+}
