@@ -40,6 +40,32 @@ test "a bad cell is refused with its line and column" {
     and found == column
 }
 
+test "a stage may have an exponent, as a spreadsheet writes it" {
+  (written, stage) = each(
+    ("1.25E+00", "1.250"),
+    ("1.25e0", "1.250"),
+    ("1.20E+01", "12.000"),
+    ("1.2345E+01", "12.345"),
+    ("-1.25E+00", "-1.250"),
+    ("0.00E+00", "0.000"),
+    ("2.50E-01", "0.250"),
+  )
+  expect "{from_csv("{header}Weir,Oba,2025-03-01,{written},1\n")[0].stage}" == stage
+}
+
+test "a stage that's refused gets the true reason, ahead of a later cell's" {
+  (written, reason) = each(
+    ("1.2345E+00", "must be a number with at most 3 decimal places"),
+    ("1.25E", "must be a number with at most 3 decimal places"),
+    (" ", "is empty, but must be a number with at most 3 decimal places"),
+    ("1000000.001", "must be -1000000 to 1000000"),
+    ("1E+07", "must be -1000000 to 1000000"),
+  )
+  expect from_csv("{header}Weir,Oba,2025-03-01,{written},{each("1", "")}\n") fails csv.RecordError(
+    error
+  ) and "{error}" == "stage: {reason}, on line 2"
+}
+
 test "a heading that isn't used may be repeated" {
   extra = each("unit,discharge,unit", "Unit,discharge, unit ", ",discharge,")
   expect from_csv("site,party,date,stage,{extra}\nFord,Reid,2024-01-02,0.100,m,0.25,m3/s\n")
