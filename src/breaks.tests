@@ -1,7 +1,8 @@
 // These tests add and delete breaks through the view, on a screen of 80 by 24.
 import extra/term_ui as ui
 import extra/tui { Frame }
-import ./app { App }
+import ./app { App, BreakForm }
+import ./gauging { RecordedStage }
 import ./helpers { ford_gaugings }
 import ./rating { Rating }
 import ./screen_helpers {
@@ -201,4 +202,37 @@ test "the help names every key, on two lines" {
     "enter toggle  ctrl+t all  escape clear  ctrl+o order",
     "ctrl+d datum  ctrl+g breaks  ctrl+q quit",
   ]
+}
+
+fn as_first_break(written: Str) -> RecordedStage? {
+  var app = App.new(Rating.new([]))
+  app.break_form = BreakForm { stage: written }
+  app.submit_break()
+  app.rating.breaks.first()
+}
+
+fn as_csv_stage(written: Str) -> RecordedStage? {
+  cell = written.replace("\"", "\"\"")
+  text = "site,party,date,stage,discharge\nFord,Reid,2024-01-10,\"{cell}\",1\n"
+  gaugings = gauging.from_csv(text) catch _ { return none }
+  gaugings[0].stage
+}
+
+test "a number is accepted in the CSV file just when it is as a first break, with the same value" {
+  for sign in ["", "+", "-"] {
+    for whole in ["", "0", "1", "012", "1000000", "99999999999999999999"] {
+      for fraction in ["", ".", ".0", ".25", ".001", ".2345", ".250000", ",5"] {
+        for exponent in ["", "e0", "E+00", "E+01", "e6", "E+10", "E-01", "e-4", "e0003", "E"] {
+          for (before, after) in [("", ""), (" ", "\t"), ("\n", "\r\n"), ("", "\u{a0}")] {
+            written = "{before}{sign}{whole}{fraction}{exponent}{after}"
+            expect (written, as_csv_stage(written)) == (written, as_first_break(written))
+          }
+        }
+      }
+    }
+  }
+}
+
+test "any other text is read alike as a stage and as a first break" (written: Text) {
+  expect as_csv_stage(written) == as_first_break(written)
 }
