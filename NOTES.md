@@ -25,12 +25,13 @@
 19. When quote marks join two full rows into one, I'm always warned.
 20. A printed curve never leaves out a gauging that I selected without naming it.
 21. By deviation, Ctrl-T and adding or deleting a shift or break highlight the first row, and so show it. After Enter, and in the other orders, the highlight stays on its gauging. A refused entry or a cancelled dialog moves nothing.
+22. A stage is accepted in the CSV file just when it would be as a first break, with the same value.
 
 ## Other rules
 - The fit is least squares on the logarithm of the discharge, with every selected gauging weighted alike. The offset is a whole number of millimetres, from 1 mm to 100 m below the lowest selected stage. Above a break, it's that far below the break, and the curve is the best of those that start from the flow that the segment below gives there.
 - A segment has no curve, and the screen says why, if its selected gaugings have fewer than three different stages, include one with no flow, are best fitted by a curve that's level or falls with the stage, or fit best with the offset at the full 100 m. Every segment above it then says that the segment below has none, before any reason of its own.
 - Above a break, the flow at the break counts in judging whether the selected flows rise, since the curve has to start there. So gaugings that rise, but lie well under that flow, have no curve. Gaugings that are level or fall, but lie above it, can have one, and its rms shows how well it fits.
-- A break is read like a stage in the CSV file, so `0.9`, `.900` and `0.9000` are the same break. One that isn't a number, is finer than a millimetre, is beyond ±1,000 km, is already there or would be the fourth is refused, with the reason.
+- A break is read like a stage in the CSV file, so `0.9`, `.900`, `0.9000` and `9.0E-01` are the same break. One that isn't a number, is finer than a millimetre, is beyond ±1,000 km, is already there or would be the fourth is refused, with the reason.
 - An rms is taken from the deviations before they're rounded. It's shown to 0.1%, or as `>9999%`.
 - A deviation is (measured - curve) / curve, so a positive one means more water than the curve gives. A gauging at or below the offset shows "off curve".
 - The table shows each stage with its shifts applied, and their total beside it. Shifts add up, and may be entered in any order of dates.

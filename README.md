@@ -5,7 +5,7 @@ A full-screen picker for the gaugings behind a stream's rating curve. Find gaugi
     stet build
     tmp/main demo/river.csv tmp/choices.json
 
-The first file has one gauge's gaugings, and is only read. Stages are in metres, to three decimal places at most, and discharges in m³/s:
+The first file has one gauge's gaugings, and is only read. Stages are in metres, to the millimetre at finest, and discharges in m³/s. Either may have an exponent, as in `1.25E+00`:
 
     site,party,date,stage,discharge
     Low Ford,Reid & Okafor,2023-02-14,0.328,0.787

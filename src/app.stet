@@ -202,14 +202,13 @@ fn BreakForm.new_break(self, breaks: Breaks) -> RecordedStage {
     Metres.read(@stage.trim()) is some(typed) and typed == result
   }
 
-  metres = Metres.read(@stage.trim()) else fail why_unreadable(@stage.trim())
-  stage = RecordedStage.of(metres) else fail BreakMistake.huge_stage
+  stage = gauging.read_stage(@stage) else fail why_unreadable(@stage.trim())
   if breaks.has(stage) { fail BreakMistake.repeated }
   if breaks.size == segments.max_breaks { fail BreakMistake.too_many }
   stage
 }
 
-// A number that Metres can't hold has too many digits, either before its point or after it.
+// A number that isn't a stage has too many digits, either before its point or after it.
 fn why_unreadable(typed: Str) -> BreakMistake {
   number = typed.to_float() else return :not_a_number
   if number.abs() > 1e6 { :huge_stage } else { :too_precise }

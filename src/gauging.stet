@@ -19,13 +19,32 @@ pub data Gauging {
   discharge: Discharge,
 }
 
-pub Gauging is csv.Csv
+// Reads a stage as the user writes it, whether in the CSV file or as a break.
+pub fn read_stage(written: Str) -> RecordedStage? {
+  RecordedStage.of(try Metres.read(written.trim()))
+}
+
+// The csv package would refuse 1.25E+00 as a Decimal, so a stage's cell is decoded as text.
+type StageCell = Text
+  where not it.is_empty(), "is empty, but must be a number with at most 3 decimal places",
+    Metres.read(it.trim()) is not none, "must be a number with at most 3 decimal places",
+    read_stage(it) is not none, "must be -1000000 to 1000000"
+
+data CsvRow { site: Text, party: Text, date: time.Date, stage: StageCell, discharge: Discharge }
+
+CsvRow is csv.Csv
+
+fn CsvRow.into_gauging(take self) -> Gauging {
+  CsvRow { site, party, date, stage: cell, discharge } = take self
+  stage = read_stage(cell) else panic("a StageCell holds a stage")
+  Gauging { site, party, date, stage, discharge }
+}
 
 // Returns the gaugings in date order. Those of one day keep the file's order.
 pub fn from_csv(text: Str) -> List<Gauging> {
   var rows = csv.named_reader(tidied(text), ','), gaugings = List<Gauging>()
   while rows.next() {
-    gaugings.push(rows.decode<Gauging>(csv.RecordOptions { trim_cells: true }))
+    gaugings.push(rows.decode<CsvRow>(csv.RecordOptions { trim_cells: true }).into_gauging())
   }
 
   gaugings.sort_by(gauging => gauging.date)
@@ -56,7 +75,7 @@ fn tidied(text: Str) -> Text {
 // the repeats of one that isn't used are emptied.
 fn heading_line(headings: [Text], line: Size) -> Text {
   var names = List<Text>(), seen = Set<Text>()
-  used = csv.column_names<Gauging>()
+  used = csv.column_names<CsvRow>()
   for heading in headings {
     name = heading.trim().lower_ascii().replace("\n", " ")
     if seen.has(name) and used.has(name) {

@@ -61,9 +61,8 @@ test "a stage that's refused gets the true reason, ahead of a later cell's" {
     ("1000000.001", "must be -1000000 to 1000000"),
     ("1E+07", "must be -1000000 to 1000000"),
   )
-  expect from_csv("{header}Weir,Oba,2025-03-01,{written},{each("1", "")}\n") fails csv.RecordError(
-    error
-  ) and "{error}" == "stage: {reason}, on line 2"
+  text = "{header}Weir,Oba,2025-03-01,{written},{each("1", "")}\n"
+  expect from_csv(text) fails csv.RecordError(error) and "{error}" == "stage: {reason}, on line 2"
 }
 
 test "a heading that isn't used may be repeated" {
