@@ -163,6 +163,29 @@ test "a line that's too long for the screen is printed unwrapped" {
     == "1: up to 100000.900 m, 4 selected, Q = 13.9021 × (h - 100000.115)^2.4318, rms 1.8%"
 }
 
+// Returns a file with these flows at 1.0, 1.1 and 1.2 m, after the ford's first few gaugings.
+fn csv_with_flows(ford_count: Size, flows: [Int; 3]) -> List<u8> {
+  ford = ford_csv.lines()[..ford_count + 1].join("\n")
+  rows = List.filled_by(3, at => "\nFord,Reid,2024-1{at}-10,1.{at},{flows[at]}")
+  (ford + rows.join("")).into_bytes()
+}
+
+test "flows that rise, but not from the flow at the break, are given that reason" {
+  run_as_written()
+  Fs.files["river.csv"] = csv_with_flows(4, [5, 6, 7])
+  reason = "the selected flows don't rise from the 7.716 m³/s at the break"
+  expect printed_after("\x14\x070.9\r")
+    .ends_with("\n2: above 0.900 m, 3 selected, No curve: {reason}\n")
+}
+
+test "flows that fall in the lowest segment don't rise with the stage" {
+  run_as_written()
+  Fs.files["river.csv"] = csv_with_flows(0, [7, 6, 5])
+  reason = "No curve: the selected flows don't rise with the stage"
+  expect printed_after("\x14") == "{reason}\n"
+  expect printed_after("\x072\r").starts_with("1: up to 2.000 m, 3 selected, {reason}\n")
+}
+
 test "a name is saved with the apostrophe that the file has, whichever found it" {
   run_as_written()
   Fs.files["river.csv"] = copy brook_csv.bytes
