@@ -1,5 +1,6 @@
 import ./gauging { Discharge }
 import ./helpers { ford_gaugings }
+import ./wording
 
 fn ford_points() -> List<Point> {
   ford_gaugings()[..10].map(row => Point { stage: row.stage, discharge: row.discharge })
@@ -141,4 +142,52 @@ test "a very steep segment has an rms, and the next can start from it" {
   [steep, next] = fit(scattered(errors), [-0.8]).map(curve_of) else panic("there are two")
   expect steep.exponent > 500.0 and (flow_at(-0.8, next) / flow_at(-0.8, steep) - 1.0).abs() < 1e-9
   expect_true_rms(scattered(errors), [-0.8])
+}
+
+// Wherever a segment's line says that its flows don't rise, this checks that against the flows.
+fn expect_true_of_flows(points: [Point], breaks: Breaks) {
+  rated = fit(points, breaks)
+  for index, segment in rated {
+    (_, some(reason)) =
+      wording.segment(segment, index, breaks).cut_text("don't rise ") else continue
+    own = points.filter(point => breaks.count(stage => stage < point.stage) == index)
+    if index == 0 {
+      expect reason == "with the stage"
+      expect own.any(
+        low => own.any(high => low.stage < high.stage and high.discharge <= low.discharge)
+      )
+    } else {
+      flow = flow_at(breaks[index - 1], curve_of(rated[index - 1]))
+      expect reason == "from the {wording.discharge(flow)} m³/s at the break"
+      expect own.any(point => point.discharge < flow * 1.000_001)
+    }
+  }
+}
+
+type FlowPercent = Int where 10 <= it <= 150
+
+test "what's said of flows that don't rise is true, in every segment" (
+  percents: [FlowPercent; 4],
+  flips: [Bool; 4],
+) {
+  // Each segment's ten flows are scaled, and either only rise or only fall.
+  smooth = scattered([0; 40])
+  points = List.filled_by(40, step => {
+    source = if flips[step / 10] { step / 10 * 10 + 9 - step % 10 } else { step }
+    Point { ..smooth[step], discharge: smooth[source].discharge * F64(percents[step / 10]) / 100.0 }
+  })
+
+  expect_true_of_flows(points, breaks_at([9, 19, 29]))
+}
+
+test "a flow at the break that's too large for a float is still written as a number" {
+  low: List<(Metres, F64)> = [
+    (1, 1e100),
+    (2, 1e100 * F64(2).powi(100)),
+    (3, 1e100 * F64(3).powi(100)),
+  ]
+  high: List<(Metres, F64)> = [(1001, 5.0), (1002, 6.0), (1003, 7.0)]
+  points = (low + high).map(((stage, discharge)) => Point { stage, discharge })
+  expect wording.segment(fit(points, [1000])[1], 1, [1000])
+    .ends_with("don't rise from the 1.00e400 m³/s at the break")
 }
