@@ -30,7 +30,7 @@
 ## Other rules
 - The fit is least squares on the logarithm of the discharge, with every selected gauging weighted alike. The offset is a whole number of millimetres, from 1 mm to 100 m below the lowest selected stage. Above a break, it's that far below the break, and the curve is the best of those that start from the flow that the segment below gives there.
 - A segment has no curve, and the screen says why, if its selected gaugings have fewer than three different stages, include one with no flow, are best fitted by a curve that's level or falls with the stage, or fit best with the offset at the full 100 m. Every segment above it then says that the segment below has none, before any reason of its own.
-- Above a break, the flow at the break counts in judging whether the selected flows rise, since the curve has to start there. So gaugings that rise, but lie well under that flow, have no curve. Gaugings that are level or fall, but lie above it, can have one, and its rms shows how well it fits.
+- Above a break, the flow at the break counts in judging whether the selected flows rise, since the curve has to start there. So gaugings that rise, but lie well under that flow, have no curve. The reason names that flow, written as in the table, as in "the selected flows don't rise from the 7.716 m³/s at the break". Gaugings that are level or fall, but lie above it, can have one, and its rms shows how well it fits.
 - A break is read like a stage in the CSV file, so `0.9`, `.900`, `0.9000` and `9.0E-01` are the same break. One that isn't a number, is finer than a millimetre, is beyond ±1,000 km, is already there or would be the fourth is refused, with the reason.
 - An rms is taken from the deviations before they're rounded. It's shown to 0.1%, or as `>9999%`.
 - A deviation is (measured - curve) / curve, so a positive one means more water than the curve gives. A gauging at or below the offset shows "off curve".

@@ -28,6 +28,7 @@ pub type Obstacle =
   | too_few_stages
   | zero_flow
   | not_rising
+  | not_rising_from(Join)  // The flows may rise, but not from where the curve has to start.
   | unsettled_offset
   | none_below  // There's no curve below to start from.
 
@@ -57,6 +58,8 @@ pub fn fit(points: [Point], join: Join? = none) -> Fit {
   claim (result is :no_curve(:zero_flow)) == points.any(point => point.discharge == 0.0)
   claim if result is :no_curve(:too_few_stages) { not has_three_stages(points) }
   claim if result is :fitted(_) { has_three_stages(points) }
+  claim if result is :no_curve(:not_rising) { join is none }
+  claim if result is :no_curve(:not_rising_from(start)) { identical(join, some(start)) }
 
   // A curve rises, and none of the gaugings that it was fitted to is off it.
   claim if result is :fitted(curve) {
@@ -86,7 +89,10 @@ pub fn fit(points: [Point], join: Join? = none) -> Fit {
   depth_mm = best_depth_mm(plot)
   depth = in_metres(depth_mm)
   line = best_line(plot, depth)
-  if not is_rising(plot, line) { return :no_curve(:not_rising) }
+  if not is_rising(plot, line) {
+    return :no_curve(if join is some(start) { :not_rising_from(start) } else { :not_rising })
+  }
+
   if depth_mm == max_depth_mm { return :no_curve(:unsettled_offset) }
 
   :fitted(Curve {

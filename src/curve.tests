@@ -117,7 +117,8 @@ fn expect_true_answer(points: [Point], join: Join? = none) {
         ).abs() < 1e-9
       }
     }
-    :no_curve(:not_rising) => {
+    :no_curve(:not_rising | :not_rising_from(_)) => {
+      expect (answer is :no_curve(:not_rising)) == (join is none)
       expect trials.any(trial => trial.correlation < 1e-8 and trial.misfit <= least + 1e-6)
     }
     :no_curve(:unsettled_offset) => {
@@ -292,11 +293,13 @@ test "gaugings that follow no curve from a join get the best one, or a true reas
 
 test "whether flows rise is judged from the join" {
   join = Join { stage: 0, ln_flow: F64(10).ln() }
-  expect fit_of(points_of([(100, 1.0), (200, 4.0), (300, 9.0)]), join) == :no_curve(:not_rising)
+  expect fit_of(points_of([(100, 1.0), (200, 4.0), (300, 9.0)]), join)
+    == :no_curve(:not_rising_from(join))
   expect fit_of(points_of([(500, 20.2), (501, 20.1), (502, 20.0)]), join) is :fitted(_)
 }
 
 test "flows that stay at the join's don't rise, however that was rounded" {
   join = Join { stage: 0, ln_flow: F64(10).ln() + each(-1e-12, -1e-15, 0.0, 1e-15) }
-  expect fit_of(points_of([(100, 10.0), (200, 10.0), (300, 10.0)]), join) == :no_curve(:not_rising)
+  expect fit_of(points_of([(100, 10.0), (200, 10.0), (300, 10.0)]), join)
+    == :no_curve(:not_rising_from(join))
 }

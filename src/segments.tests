@@ -31,7 +31,11 @@ test "the ford's segments meet at their breaks" {
 
 fn outcomes(points: [Point], breaks: Breaks) -> Text {
   fit(points, breaks)
-    .map(segment => if segment.fit is :no_curve(reason) { "{reason.name}" } else { "curve" })
+    .map(segment => match segment.fit {
+      :fitted(_) => "curve"
+      :no_curve(:not_rising_from(join)) => "not_rising_from_{join.stage}"
+      :no_curve(reason) => "{reason}"
+    })
     .join(" ")
 }
 
@@ -41,7 +45,7 @@ test "a segment with no curve gives its reason, and those above it have none" {
     ([(1.2, 17.4), (1.6, 32.3)], "too_few_gaugings"),
     ([(1.2, 17.4), (1.2, 17.5), (1.6, 32.3)], "too_few_stages"),
     ([(1.2, 0.0), (1.6, 32.3), (2.1, 58.6)], "zero_flow"),
-    ([(1.2, 7.0), (1.6, 6.0), (2.1, 5.0)], "not_rising"),
+    ([(1.2, 7.0), (1.6, 6.0), (2.1, 5.0)], "not_rising_from_0.900"),
     ([(1.2, 8.0), (1.6, 16.0), (2.1, 160.0)], "unsettled_offset"),
   )
   middle = readings.map(((stage, discharge)) => Point { stage, discharge })

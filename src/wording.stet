@@ -1,14 +1,25 @@
 // How curves and numbers are written for the user.
-import ./curve { Curve, Fit, Obstacle }
+import ./curve { Curve, Fit, Join, Obstacle }
 import ./segments { Breaks, Segment }
 
-table advice(obstacle: Obstacle) -> Str {
-  :too_few_gaugings => "select at least three gaugings"
-  :too_few_stages   => "select gaugings at three different stages"
-  :zero_flow        => "take out the gaugings that have no flow"
-  :not_rising       => "the selected flows don't rise with the stage"
-  :unsettled_offset => "these gaugings don't settle the offset, so try a wider range"
-  :none_below       => "the segment below has none"
+fn advice(obstacle: Obstacle) -> Text {
+  match obstacle {
+    :too_few_gaugings => "select at least three gaugings"
+    :too_few_stages => "select gaugings at three different stages"
+    :zero_flow => "take out the gaugings that have no flow"
+    :not_rising => "the selected flows don't rise with the stage"
+    :not_rising_from(join) => {
+      "the selected flows don't rise from the {flow_at(join)} m³/s at the break"
+    }
+    :unsettled_offset => "these gaugings don't settle the offset, so try a wider range"
+    :none_below => "the segment below has none"
+  }
+}
+
+// A steep curve's flow at a distant break can be beyond a float's range, which ends near e^709.
+fn flow_at(join: Join) -> Text {
+  if join.ln_flow.abs() < 700.0 { return discharge(join.ln_flow.exp()) }
+  with_exponent(join.ln_flow / F64(10).ln(), places: 2)
 }
 
 // Returns a segment's line. If there are no breaks, that's just the equation or the reason for
