@@ -84,11 +84,12 @@ The proofs cover what the picker works out, for every input. The rest is only te
 - **Saved choices** are proved only in part. The choices that are made ready for saving have every shift, break and selected gauging, and no gauging that you left out. When choices are applied to a CSV file, only saved gaugings are selected, and each is either selected or counted as missing. That reopening gives back your selection, shifts and breaks, and that missing gaugings are warned of and kept for later, are only tested.
 
 ## What's only tested
-- **The fit's arithmetic.** On up to 40 generated gaugings, a curve or a reason for none is compared with a plain scan of the offsets, with and without a flow to start from. On generated segments, neighbours agree at their break to a part in a billion (or a million, for any stages and flows at all), and the flow rises at every millimetre.
+- **The fit's arithmetic.** On up to 40 generated gaugings, a curve or a reason for none is compared with a plain scan of the offsets, with and without a flow to start from. On generated segments, neighbours agree at their break to a part in a billion (or a million, for any stages and flows at all), and the flow rises at every millimetre. Where a segment says that its flows don't rise, that's checked against them, as is any flow that it names at the break.
 - **The screen and keys.** Generated files, shifts and breaks are drawn at 80 columns, and each row's stage, shift, flow, segment and deviation are read back. The box's lines, their wrapping and the break dialog are tested on examples. Generated keys move through a table that scrolls, and change its order, beside a model. On a narrower screen, a value that's cut short is checked to end in an ellipsis.
 - **What a search matches.** Generated names, words and numbers are compared with a plain search, and curly apostrophes with straight ones.
-- **The files.** Generated sheets check that blank rows are skipped, that no other row is, and that a message has the right line. Tests also cover the rest of reading the CSV and the JSON, when a save is made, and never overwriting another program's choices, with full disks, power cuts and two pickers at once.
-- **The built program,** on 100,000 gaugings, with no breaks and with three, and in each order.
+- **The files.** Generated sheets check that blank rows are skipped, that no other row is, and that a message has the right line. Thousands of spellings of a number are read both as a stage and as a first break, and have to agree. Tests also cover the rest of reading the CSV and the JSON, when a save is made, and never overwriting another program's choices, with full disks, power cuts and two pickers at once.
+- **The warnings.** Ditto marks in any cells of text are checked to hide no gauging in silence. With generated corrections and removals, each selected gauging is checked to be in the fit or named, in order, on the screen and on standard error.
+- **The built program,** on 100,000 gaugings, with no breaks and with three, in each order, and with a ditto in every row.
 
 ## What's checked at run time
 The program can write no file but the second. Every stage, discharge, shift and break that's read or typed is checked against its range, and the breaks are checked to be in order and no more than three.

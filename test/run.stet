@@ -32,11 +32,13 @@ fn wait_for(terminal: net.Conn, edit screen: tui.Pane, text: Str) {
 }
 
 // Runs one session. Each step has some keys, and what the screen has to show after them.
-fn play(steps: [(Str, Str)]) {
+// Returns the lines that are printed, on either stream, once the terminal has been put back.
+fn play(steps: [(Str, Str)]) -> List<Text> {
   program = settings.program("PROGRAM") else panic("PROGRAM isn't set")
   options = exec.Start {
     input: :terminal,
     output: :terminal,
+    error: :terminal,
     rows: 24,
     columns: 80,
     input_permit: exec.any_input(),
@@ -54,29 +56,53 @@ fn play(steps: [(Str, Str)]) {
 
   // Quit, and read to the end, since it can't end while the terminal's buffer is full.
   terminal.add("\x11".bytes)
-  while tasks.limit_waits(30s, () => terminal.next()) is not none {}
+  var output = List<u8>()
+  while tasks.limit_waits(30s, () => terminal.next()) is some(chunk) { output.extend(chunk) }
   if not exec.wait_for_end(child) is :exited(0) { panic("it didn't end cleanly") }
+
+  text = output.utf8_lossy()
+  (_, some(printed)) = text.cut_text("\x1b[?1049l") else panic("the terminal wasn't put back")
+  printed.lines().map(line => Text(line))
+}
+
+// Puts a ditto under every party, which joins the rows in pairs and loses the whole selection.
+fn check_warnings(gaugings: Str) {
+  var dittoed = Text(gaugings)
+  for party in 0..11 { dittoed = dittoed.replace(",Party {party},", ",\",") }
+  io.save("river.csv", dittoed)
+
+  lines = play([("", "and 49997 more"), ("", "and 99996 more"), ("\x0f", "50000 found, by stage")])
+
+  // A test build may first print a notice of its own, about a slow turn.
+  printed = lines.last_items(150_003)
+  is_complete = printed[..50_000].all(line => line.starts_with("Lines "))
+    and printed[50_000].starts_with("Left out of the fit")
+    and printed[50_001..150_000].all(line => line.ends_with(" m³/s"))
+    and printed[150_000].starts_with("1: up to 1.750 m")
+  if not is_complete {
+    panic("the warnings weren't all printed, in order, before the curve")
+  }
 }
 
 fn main() {
   gaugings = gaugings_csv()
   io.save("river.csv", gaugings)
-  play([
+  _ = play([
     ("\x14", "Q = 10.0000 × (h - 0.200)^2.0000"),
     ("site 2024", "1333 found"),
     ("\r", "99999 of 100000 selected"),
     ("\x15site 2", "14286 found"),
     ("\x041950-01-01\r35\r", "(h - 0.235)"),
   ])
-  play([("", "99999 of 100000 selected"), ("", "(h - 0.235)")])
-  play([
+  _ = play([("", "99999 of 100000 selected"), ("", "(h - 0.235)")])
+  _ = play([
     (
       "\x072.5\r\x071\r\x071.75\r",
       "4: above 2.500 m, 27555 selected, Q = 10.0000 × (h - 0.235)^2.0000, rms 0.0%",
     ),
   ])
-  play([("", "2: 1.000 to 1.750 m"), ("\x07\t\x1b[3~", "1: up to 1.750 m")])
-  play([
+  _ = play([("", "2: 1.000 to 1.750 m"), ("\x07\t\x1b[3~", "1: up to 1.750 m")])
+  _ = play([
     ("\x0f", "100000 found, by stage"),
     ("\x041950-01-01\r1\r", " 0.336 "),
     ("\x0f", "100000 found, by deviation"),
@@ -85,4 +111,5 @@ fn main() {
     ("", "99999 of 100000 selected"),
   ])
   if io.read_text("river.csv") != gaugings { panic("the gaugings were changed") }
+  check_warnings(gaugings)
 }
