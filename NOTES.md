@@ -2,6 +2,7 @@
 
 ## Open questions about the spec
 - Is a second test for joined rows wanted? The ticket gives one, that a cell has a line break and the headings' commas. But with dittos under site, party and notes in two rows, no cell has that many, and a gauging is hidden. To keep rule 19, a row is also warned of if two of its lines each have that many commas.
+- Should rule 20 cover a removed duplicate for good? If two identical rows were selected, one is removed, and the other is then taken out of the fit, the removed one is named in that session but not in later ones. Keeping it would change what's saved.
 
 ## Rules that must always hold
 1. A datum shift moves every stage recorded on or after its date by exactly the millimetres that I gave, and leaves earlier stages alone.

@@ -87,6 +87,17 @@ test "a gauging isn't hidden by neighbouring dittos, the headings, or a line tha
   expect outcome.screen.contains("0 of 1 selected") and outcome.stderr == [warning]
 }
 
+test "warnings are written on quitting even if the save fails, but not after Ctrl-C" {
+  interrupted = each(false, true)
+  Fs.free_bytes = 0
+  outcome = session(ditto_notes_csv, if interrupted { "\x03" } else { ctrl_t })
+  if interrupted {
+    expect outcome.exit_code == 130 and outcome.stderr.is_empty()
+  } else {
+    expect outcome.exit_code == 1 and outcome.stderr == [joined(3, 4)]
+  }
+}
+
 test "a note of two lines with few commas, or of one line with many, brings no warning" {
   outcome = session("""
     site,party,date,stage,discharge,notes
