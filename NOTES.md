@@ -1,9 +1,5 @@
 # Notes
 
-## Open questions about the spec
-- Is a second test for joined rows wanted? The ticket gives one, that a cell has a line break and the headings' commas. But with dittos under site, party and notes in two rows, no cell has that many, and a gauging is hidden. To keep rule 19, a row is also warned of if two of its lines each have that many commas.
-- Should rule 20 cover a removed duplicate for good? If two identical rows were selected, one is removed, and the other is then taken out of the fit, the removed one is named in that session but not in later ones. Keeping it would change what's saved.
-
 ## Rules that must always hold
 1. A datum shift moves every stage recorded on or after its date by exactly the millimetres that I gave, and leaves earlier stages alone.
 2. No fit runs with fewer than three selected gaugings in its segment.
@@ -24,7 +20,7 @@
 17. Every order lists just the gaugings that the search finds, each once.
 18. Ctrl-O never changes the selection, the search, a curve, or what's saved or printed.
 19. When quote marks join two full rows into one, I'm always warned.
-20. A printed curve never leaves out a gauging that I selected without naming it.
+20. A printed curve never leaves out a gauging that I selected without naming it. The exception is a removed duplicate. If I take the row that's just like it out of the fit, it's named for the rest of that session, and then forgotten.
 21. By deviation, Ctrl-T and adding or deleting a shift or break highlight the first row, and so show it. After Enter, and in the other orders, the highlight stays on its gauging. A refused entry or a cancelled dialog moves nothing.
 22. A stage is accepted in the CSV file just when it would be as a first break, with the same value.
 
@@ -49,7 +45,7 @@
 - The headings are checked for a hidden gauging like any other row. A lone CR in a cell counts as a line break for that, though it doesn't add to the line numbers.
 - Warnings are written to standard error at Ctrl-Q, even if the last save then fails. Like the curve, they aren't written after Ctrl-C or a signal.
 - A discharge can't be negative. A recorded stage or a shift beyond ±1,000 km is refused, so that sums stay exact.
-- A saved selection knows a gauging by all five of its values. One that's since been edited or removed is left out of the fit, with a warning. It stays in the choices file until it's deleted there by hand, so opening the wrong CSV file loses nothing. The exception is a removed duplicate, which is forgotten if a row just like it is taken out of the fit.
+- A saved selection knows a gauging by all five of its values. One that's since been edited or removed is left out of the fit, with a warning. It stays in the choices file until it's deleted there by hand, so opening the wrong CSV file loses nothing.
 - A missing gauging is named with its stage as it was recorded, without shifts, and its flow as in the table. Those of one day are in the saved order. A line break or other control character in a name is written as `�`, and on the screen a line that's too long ends in an ellipsis.
 - A choices file names the breaks only while there are some. If they've been edited by hand, and aren't up to three different stages, lowest first, it can't be read.
 - A choices file that can't be read, or that another program has changed since it was read, is never overwritten. A failed save is shown and tried again. If it still fails at the end, the choices are printed, and the exit code is 1.
