@@ -2,10 +2,10 @@
 import extra/tui { Frame }
 import ./curve
 import ./gauging { Gauging, Metres }
-import ./helpers { brook_gaugings, sample_gaugings }
+import ./helpers { brook_gaugings, ford_gaugings, sample_gaugings }
 import ./screen_helpers {
-  ctrl_d, ctrl_q, ctrl_t, ctrl_u, delete, down, enter, escape, render, rows_of, shift_keys,
-  squeezed, tab, up,
+  break_keys, ctrl_d, ctrl_g, ctrl_q, ctrl_t, ctrl_u, delete, down, enter, escape, render, rows_of,
+  shift_keys, squeezed, tab, up,
 }
 
 const select_first_three = "{enter}{down}{enter}{down}{enter}"
@@ -150,6 +150,57 @@ test "Delete takes back the highlighted shift when their list has scrolled" {
   reach_seventh = "{ctrl_d}{tab}{tab}{down.repeat(6)}"
   expect highlighted_after([shifts, reach_seventh]).contains("+64 mm from 2025-01-01")
   expect rows_of(frame_after([shifts, reach_seventh, delete]))[4].contains(" 0.591 +191mm ")
+}
+
+fn ford_screen_after(groups: [Str]) -> Text { frame_after(groups, ford_gaugings()).text() }
+
+test "the datum dialog explains one mistake at a time, and opens again empty" {
+  wrong = shift_keys("soon", "1.5")
+  expect ford_screen_after([wrong]).contains("Write the date as YYYY-MM-DD.")
+
+  corrected = "{wrong}{ctrl_u}2025-01-01{enter}{enter}"
+  expect ford_screen_after([corrected]).contains("Write whole millimetres, such as 30 or -12.")
+
+  // A field shows its hint only while it's empty.
+  reopened = ford_screen_after([corrected, escape, ctrl_d])
+  expect reopened.contains("YYYY-MM-DD") and reopened.contains("such as 30 or -12, then Enter")
+  expect not reopened.contains("Write") and reopened == ford_screen_after([ctrl_d])
+}
+
+test "the datum dialog lists five shifts, in the order that they were entered" {
+  shifts = List.filled_by(7, at => shift_keys("2025-01-0{7 - at}", "{at + 1}")).join("")
+  listed = ford_screen_after([shifts, ctrl_d])
+    .lines()
+    .filter(line => line.contains(" mm from "))
+    .map(line => squeezed(line.split_text("│")[1].replace("┃", "")))
+  expect listed == [
+    "+1 mm from 2025-01-07",
+    "+2 mm from 2025-01-06",
+    "+3 mm from 2025-01-05",
+    "+4 mm from 2025-01-04",
+    "+5 mm from 2025-01-03",
+  ]
+}
+
+test "a fourth break is first refused for any fault of its own, and the dialog opens again empty" {
+  (typed, message) = each(
+    ("9E-01", "That break is already there."),
+    ("1e-4", "Write three decimal places at most."),
+    ("1E+07", "That stage is beyond ±1,000 km."),
+    ("inf", "Write a number of metres, such as 0.9."),
+  )
+  three_breaks = break_keys("0.5") + break_keys("0.9") + break_keys("2.2")
+  expect ford_screen_after([three_breaks, break_keys(typed)]).contains(message)
+
+  reopened = ford_screen_after([three_breaks, break_keys(typed), escape, ctrl_g])
+  expect reopened.contains("such as 0.9, then Enter") and not reopened.contains(message)
+  expect reopened == ford_screen_after([three_breaks, ctrl_g])
+}
+
+test "the key help is hidden while a dialog is open" {
+  (opening, help) = (each(ctrl_d, ctrl_g), each("enter toggle", "ctrl+d datum"))
+  expect not ford_screen_after([opening]).contains(help)
+  expect ford_screen_after([opening, escape]).contains(help)
 }
 
 fn quits_at_ctrl_q(edit session: ui.Session, edit app: App) -> Bool {
