@@ -1,11 +1,8 @@
 // The state of the picker, and what the user can do to it. There are no ports here.
-import time
-import ./datum { Shift, ShiftMillimetres }
-import ./gauging { Metres, RecordedStage }
+import ./forms { Form }
 import ./order { Order }
 import ./rating { Rating }
 import ./search { Query }
-import ./segments { Breaks }
 import ./warnings { Warnings }
 
 pub type App {
@@ -18,10 +15,8 @@ pub type App {
   pub readonly found: List<Size>,
   // The highlighted row.
   pub cursor: Size = 0,
-  // This is none unless the datum dialog is open.
-  pub datum_form: DatumForm? = none,
-  // This is none unless the break dialog is open.
-  pub break_form: BreakForm? = none,
+  // This is none unless a dialog is open.
+  pub form: Form? = none,
   // What was amiss in the files when they were opened.
   pub warnings: Frozen<Warnings> = Frozen.of(Warnings.new()),
   // Why the latest choices aren't saved.
@@ -34,35 +29,6 @@ pub type App {
   // Their order is never out of date.
   claim if @order is :as_found { @found == @query.find(@rating.gaugings) }
   claim @order.is_kept_by(@found, @rating)
-
-pub data DatumForm {
-  date: Text = "",
-  millimetres: Text = "",
-  mistake: Mistake? = none,
-  // The highlighted one of the shifts that were entered earlier.
-  cursor: Size = 0,
-}
-
-pub table Mistake | message: Str {
-  bad_date        | "Write the date as YYYY-MM-DD."
-  bad_millimetres | "Write whole millimetres, such as 30 or -12."
-  huge_shift      | "That shift is too large."
-}
-
-pub data BreakForm {
-  stage: Text = "",
-  mistake: BreakMistake? = none,
-  // The highlighted one of the existing breaks.
-  cursor: Size = 0,
-}
-
-pub table BreakMistake | message: Str {
-  not_a_number         | "Write a number of metres, such as 0.9."
-  too_precise          | "Write three decimal places at most."
-  huge_stage           | "That stage is beyond ±1,000 km."
-  repeated             | "That break is already there."
-  too_many             | "There may be three breaks at most."
-}
 
 pub fn App.new(take rating: Rating) -> App {
   claim identical(result.rating, old rating)
@@ -133,36 +99,21 @@ pub fn App.toggle_found(edit self) {
   @order.restore_showing_worst(edit @found, edit @cursor, @rating)
 }
 
-fn DatumForm.shift(self) -> Shift {
-  claim succeeds
-    == (time.Date.read(@date.trim()) is not none
-      and @millimetres.trim().to_int() is some(typed)
-      and -1_000_000_000 <= typed <= 1_000_000_000)
-  claim if succeeds {
-    time.Date.read(@date.trim()) == result.from
-      and @millimetres.trim().to_int() == result.millimetres
-  }
-
-  from = time.Date.read(@date.trim()) else fail Mistake.bad_date
-  number = @millimetres.trim().to_int() else fail Mistake.bad_millimetres
-  Shift { from, millimetres: ShiftMillimetres.of(number) else fail Mistake.huge_shift }
-}
-
 // Applies the shift and closes the form, or leaves it open to be corrected.
 pub fn App.submit_shift(edit self) {
-  claim @keeps_rows_of(App { ..old self, datum_form: @datum_form })
+  claim @keeps_rows_of(App { ..old self, form: @form })
   claim identical(@rating.gaugings, old @rating.gaugings)
     and @rating.selected == old @rating.selected
     and @rating.breaks == old @rating.breaks
-  claim if old @datum_form is some(form) and form.shift() returns shift {
+  claim if old @form is some(:datum(form)) and form.shift() returns shift {
     @rating.shifts == old @rating.shifts + [shift]
-      and @datum_form is none
+      and @form is none
       and @highlights_worst_or_same(old self)
   } else {
-    identical(self, App { ..old self, datum_form: @datum_form })
+    identical(self, App { ..old self, form: @form })
   }
 
-  edit form = @datum_form else return
+  some(:datum(form)) = edit @form else return
   shift = form.shift() catch mistake {
     form.mistake = mistake
     return
@@ -170,67 +121,45 @@ pub fn App.submit_shift(edit self) {
 
   @rating.add_shift(shift)
   @order.restore_showing_worst(edit @found, edit @cursor, @rating)
-  @datum_form = none
+  @form = none
 }
 
 // The form closes, so that a key that's held down can't remove one shift after another.
 pub fn App.remove_highlighted_shift(edit self) {
-  claim @keeps_rows_of(App { ..old self, datum_form: @datum_form })
+  claim @keeps_rows_of(App { ..old self, form: @form })
   claim identical(@rating.gaugings, old @rating.gaugings)
     and @rating.selected == old @rating.selected
     and @rating.breaks == old @rating.breaks
-  claim if old @datum_form is some(form) {
+  claim if old @form is some(:datum(form)) {
     @rating.shifts == (old @rating.shifts)[..form.cursor] + (old @rating.shifts)[form.cursor + 1..]
       and @highlights_worst_or_same(old self)
   } else {
     identical(self, old self)
   }
 
-  form = @datum_form else return
+  some(:datum(form)) = @form else return
   @rating.remove_shift(form.cursor)
   @order.restore_showing_worst(edit @found, edit @cursor, @rating)
-  @datum_form = none
-}
-
-fn BreakForm.new_break(self, breaks: Breaks) -> RecordedStage {
-  claim succeeds
-    == (Metres.read(@stage.trim()) is some(typed)
-      and -1_000_000 <= typed <= 1_000_000
-      and not breaks.has(RecordedStage(typed))
-      and breaks.size < 3)
-  claim if succeeds {
-    Metres.read(@stage.trim()) is some(typed) and typed == result
-  }
-
-  stage = gauging.read_stage(@stage) else fail why_unreadable(@stage.trim())
-  if breaks.has(stage) { fail BreakMistake.repeated }
-  if breaks.size == segments.max_breaks { fail BreakMistake.too_many }
-  stage
-}
-
-// A number that isn't a stage has too many digits, either before its point or after it.
-fn why_unreadable(typed: Str) -> BreakMistake {
-  number = typed.to_float() else return :not_a_number
-  if number.abs() > 1e6 { :huge_stage } else { :too_precise }
+  @form = none
 }
 
 // Adds the break and closes the form, or leaves it open to be corrected.
 pub fn App.submit_break(edit self) {
-  claim @keeps_rows_of(App { ..old self, break_form: @break_form })
+  claim @keeps_rows_of(App { ..old self, form: @form })
   claim identical(@rating.gaugings, old @rating.gaugings)
     and @rating.selected == old @rating.selected
     and @rating.shifts == old @rating.shifts
-  claim if old @break_form is some(form) and form.new_break(old @rating.breaks) returns stage {
+  claim if old @form is some(:breaks(form)) and form.new_break(old @rating.breaks) returns stage {
     @rating.breaks.size == old @rating.breaks.size + 1
       and @rating.breaks.has(stage)
       and (every earlier in old @rating.breaks { @rating.breaks.has(earlier) })
-      and @break_form is none
+      and @form is none
       and @highlights_worst_or_same(old self)
   } else {
-    identical(self, App { ..old self, break_form: @break_form })
+    identical(self, App { ..old self, form: @form })
   }
 
-  edit form = @break_form else return
+  some(:breaks(form)) = edit @form else return
   stage = form.new_break(@rating.breaks) catch mistake {
     form.mistake = mistake
     return
@@ -238,25 +167,25 @@ pub fn App.submit_break(edit self) {
 
   @rating.add_break(stage)
   @order.restore_showing_worst(edit @found, edit @cursor, @rating)
-  @break_form = none
+  @form = none
 }
 
 pub fn App.remove_highlighted_break(edit self) {
-  claim @keeps_rows_of(App { ..old self, break_form: @break_form })
+  claim @keeps_rows_of(App { ..old self, form: @form })
   claim identical(@rating.gaugings, old @rating.gaugings)
     and @rating.selected == old @rating.selected
     and @rating.shifts == old @rating.shifts
-  claim if old @break_form is some(form) {
+  claim if old @form is some(:breaks(form)) {
     @rating.breaks == (old @rating.breaks)[..form.cursor] + (old @rating.breaks)[form.cursor + 1..]
       and @highlights_worst_or_same(old self)
   } else {
     identical(self, old self)
   }
 
-  form = @break_form else return
+  some(:breaks(form)) = @form else return
   @rating.remove_break(form.cursor)
   @order.restore_showing_worst(edit @found, edit @cursor, @rating)
-  @break_form = none
+  @form = none
 }
 
 // Nothing calls this. It proves that a second Enter can't land on another gauging, however the

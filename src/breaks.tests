@@ -1,7 +1,8 @@
 // These tests add and delete breaks through the view, on a screen of 80 by 24.
 import extra/term_ui as ui
 import extra/tui { Frame }
-import ./app { App, BreakForm }
+import ./app { App }
+import ./forms { BreakForm }
 import ./gauging { RecordedStage }
 import ./helpers { ford_gaugings }
 import ./rating { Rating }
@@ -206,7 +207,7 @@ test "the help names every key, on two lines" {
 
 fn as_first_break(written: Str) -> RecordedStage? {
   var app = App.new(Rating.new([]))
-  app.break_form = BreakForm { stage: written }
+  app.form = :breaks(BreakForm { stage: written })
   app.submit_break()
   app.rating.breaks.first()
 }

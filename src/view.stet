@@ -1,9 +1,9 @@
 // What the screen shows, and what each key does.
 import extra/term_ui as ui
 import extra/tui { Run, Style, StyledRange }
-import ./app { App, BreakForm, DatumForm }
-import ./break_dialog
-import ./datum_dialog
+import ./app { App }
+import ./dialogs
+import ./forms { BreakForm, DatumForm }
 import ./rating { Rating }
 import ./search { Query }
 import ./wording
@@ -30,16 +30,15 @@ pub fn show(edit app: App) {
   search_line(edit app)
   gauging_table(edit app)
   warnings(app)
-  if app.datum_form is none and app.break_form is none { key_help() }
+  if app.form is none { key_help() }
 
   if ui.is_pressed(:char('t'), mods: :ctrl) { app.toggle_found() }
   if ui.is_pressed(:char('o'), mods: :ctrl) { app.step_order() }
   if ui.is_pressed(:escape) { app.search("") }
-  if ui.is_pressed(:char('d'), mods: :ctrl) { app.datum_form = DatumForm {} }
-  if ui.is_pressed(:char('g'), mods: :ctrl) { app.break_form = BreakForm {} }
+  if ui.is_pressed(:char('d'), mods: :ctrl) { app.form = :datum(DatumForm {}) }
+  if ui.is_pressed(:char('g'), mods: :ctrl) { app.form = :breaks(BreakForm {}) }
   quit_key()
-  datum_dialog.show(edit app)
-  break_dialog.show(edit app)
+  dialogs.show(edit app)
 }
 
 // An ordinary shortcut wouldn't work while a dialog is open.
