@@ -4,28 +4,18 @@ import extra/tui { Frame }
 import ./app { App }
 import ./forms { BreakForm }
 import ./gauging { RecordedStage }
-import ./helpers { ford_gaugings }
+import ./helpers { ford_csv, ford_gaugings }
 import ./rating { Rating }
 import ./screen_helpers {
-  box_of, break_keys, ctrl_d, ctrl_g, ctrl_q, ctrl_t, ctrl_u, delete, down, enter, escape, render,
-  rows_of, shift_keys, squeezed, tab,
+  box_of, break_keys, ctrl_d, ctrl_g, ctrl_q, ctrl_t, ctrl_u, delete, down, enter, escape,
+  frame_after, render, rows_of, select_2024, shift_keys, squeezed, tab,
 }
 
 const low_line = "1: up to 0.900 m, 4 selected, Q = 13.9021 × (h - 0.115)^2.4318, rms 1.8%"
 const middle_line = "2: 0.900 to 2.200 m, 3 selected, Q = 26.8472 × (h - 0.454)^1.5441, rms 1.9%"
 const high_line = "3: above 2.200 m, 3 selected, Q = 95.8401 × (h - 1.465)^1.3379, rms 1.4%"
 
-// Selects the gaugings of 2024, and returns the screen after each group of keys has been typed.
-fn frame_after(groups: [Str]) -> Frame {
-  var app = App.new(Rating.new(ford_gaugings())), session = ui.Session.new((80, 24))
-  session.send_keys("2024{ctrl_t}{escape}")
-  for keys in groups {
-    _ = render(edit session, edit app)
-    session.send_keys(keys)
-  }
-
-  render(edit session, edit app)
-}
+fn with_2024_selected(groups: [Str]) -> Frame { frame_after([select_2024] + groups, ford_csv) }
 
 const two_breaks = break_keys("2.2") + break_keys("0.9")
 
@@ -39,10 +29,10 @@ fn column_of(frame: Frame, from_right: Size) -> Text {
 fn deviations_of(frame: Frame) -> Text { column_of(frame, 0) }
 
 test "two breaks give three curves, and every gauging's segment and deviation" {
-  expect box_of(frame_after([])) == ["Q = 13.5196 × (h - 0.123)^2.3460"]
-  expect rows_of(frame_after([]))[6] == "[x] 2024-07-10 Ford Reid 2.100 58.600 -12.4%"
+  expect box_of(with_2024_selected([])) == ["Q = 13.5196 × (h - 0.123)^2.3460"]
+  expect rows_of(with_2024_selected([]))[6] == "[x] 2024-07-10 Ford Reid 2.100 58.600 -12.4%"
 
-  frame = frame_after([two_breaks])
+  frame = with_2024_selected([two_breaks])
   expect frame.text().contains("10 of 11 selected")
   expect box_of(frame) == [low_line, middle_line, high_line]
   expect frame.text()
@@ -58,23 +48,24 @@ test "the table is laid out the same, whether its breaks were just added or were
   selected = List.filled_by(11, at => at < 10)
   var app = App.new(Rating.with_choices(ford_gaugings(), selected, [], [0.9, 2.2]))
   var session = ui.Session.new((80, 24))
-  expect frame_after([two_breaks]).text() == render(edit session, edit app).text()
+  expect with_2024_selected([two_breaks]).text() == render(edit session, edit app).text()
 }
 
 test "the segments below one with no curve keep theirs" {
-  frame = frame_after([two_breaks, toggle_keys("2024-10-10")])
+  frame = with_2024_selected([two_breaks, toggle_keys("2024-10-10")])
   expect box_of(frame) == [
     low_line,
     middle_line,
     "3: above 2.200 m, 2 selected, No curve: select at least three gaugings",
   ]
   expect deviations_of(frame) == "+0.3% -1.8% +2.8% -1.3% +1.9% -2.5% +1.1% - - - +22.8%"
-  expect frame_after([two_breaks, toggle_keys("2024-10-10"), toggle_keys("2024-10-10")]).text()
-    == frame_after([two_breaks]).text()
+  expect with_2024_selected([two_breaks, toggle_keys("2024-10-10"), toggle_keys("2024-10-10")])
+      .text()
+    == with_2024_selected([two_breaks]).text()
 }
 
 test "the segments above one with no curve have none" {
-  frame = frame_after([two_breaks, toggle_keys("2024-06-10")])
+  frame = with_2024_selected([two_breaks, toggle_keys("2024-06-10")])
   expect box_of(frame) == [
     low_line,
     "2: 0.900 to 2.200 m, 2 selected, No curve: select at least three gaugings",
@@ -84,11 +75,12 @@ test "the segments above one with no curve have none" {
 }
 
 test "a segment follows the one below, and a shift can carry a gauging into it" {
-  lines = box_of(frame_after([two_breaks, toggle_keys("2025-01-10")]))
+  lines = box_of(with_2024_selected([two_breaks, toggle_keys("2025-01-10")]))
   expect lines[0] == "1: up to 0.900 m, 5 selected, Q = 15.1317 × (h - 0.096)^2.6473, rms 7.1%"
   expect lines[1].contains("Q = 19.8837 × (h - 0.278)^1.7915")
 
-  frame = frame_after([two_breaks, toggle_keys("2025-01-10"), shift_keys("2025-01-01", "60")])
+  frame =
+    with_2024_selected([two_breaks, toggle_keys("2025-01-10"), shift_keys("2025-01-01", "60")])
   expect rows_of(frame)[10] == "[x] 2025-01-10 Ford Reid 0.940 +60mm 8.900 2 +0.9%"
   expect box_of(frame) == [
     low_line,
@@ -98,23 +90,23 @@ test "a segment follows the one below, and a shift can carry a gauging into it" 
 }
 
 test "a gauging below the lowest segment's offset is off the curve" {
-  frame = frame_after([two_breaks, shift_keys("2025-01-01", "-765")])
+  frame = with_2024_selected([two_breaks, shift_keys("2025-01-01", "-765")])
   expect rows_of(frame)[10] == "[ ] 2025-01-10 Ford Reid 0.115 -765mm 8.900 1 off curve"
 }
 
 test "deleting a break merges its segments, and deleting the last leaves no trace" {
   delete_second = "{ctrl_g}{tab}{down}{delete}"
-  expect box_of(frame_after([two_breaks, delete_second]))
+  expect box_of(with_2024_selected([two_breaks, delete_second]))
     == [low_line, "2: above 0.900 m, 6 selected, Q = 7.3700 × (h + 0.117)^2.7258, rms 6.5%"]
-  expect frame_after([two_breaks, delete_second, "{ctrl_g}{tab}{delete}"]).runs()
-    == frame_after([]).runs()
+  expect with_2024_selected([two_breaks, delete_second, "{ctrl_g}{tab}{delete}"]).runs()
+    == with_2024_selected([]).runs()
 }
 
 test "Delete removes a break only from their list, and only one at a time" {
-  expect frame_after([two_breaks, ctrl_g, delete, escape]).text()
-    == frame_after([two_breaks]).text()
-  expect frame_after([two_breaks, ctrl_g, tab, delete.repeat(2)]).text()
-    == frame_after([break_keys("2.2")]).text()
+  expect with_2024_selected([two_breaks, ctrl_g, delete, escape]).text()
+    == with_2024_selected([two_breaks]).text()
+  expect with_2024_selected([two_breaks, ctrl_g, tab, delete.repeat(2)]).text()
+    == with_2024_selected([break_keys("2.2")]).text()
 }
 
 test "a break that's refused is explained, and changes nothing" {
@@ -130,9 +122,9 @@ test "a break that's refused is explained, and changes nothing" {
     ("0.900", "already there"),
     ("+.9000", "already there"),
   )
-  expect frame_after([two_breaks, break_keys(typed)]).text().contains(message)
-  expect frame_after([two_breaks, break_keys(typed), escape]).text()
-    == frame_after([two_breaks]).text()
+  expect with_2024_selected([two_breaks, break_keys(typed)]).text().contains(message)
+  expect with_2024_selected([two_breaks, break_keys(typed), escape]).text()
+    == with_2024_selected([two_breaks]).text()
 }
 
 test "a break may be zero or negative, and can be corrected after it's refused" {
@@ -143,20 +135,20 @@ test "a break may be zero or negative, and can be corrected after it's refused" 
     ("-1000000", "-1000000.000"),
     ("1000000", "1000000.000"),
   )
-  lines = box_of(frame_after([break_keys("high"), ctrl_u, typed, enter]))
+  lines = box_of(with_2024_selected([break_keys("high"), ctrl_u, typed, enter]))
   expect lines[0].starts_with("1: up to {shown} m, ")
 }
 
 test "a fourth break is refused, in a dialog that still lists the three, lowest first" {
   three_breaks = two_breaks + break_keys("0.5")
-  expect box_of(frame_after([three_breaks])) == [
+  expect box_of(with_2024_selected([three_breaks])) == [
     "1: up to 0.500 m, 2 selected, No curve: select at least three gaugings",
     "2: 0.500 to 0.900 m, 2 selected, No curve: the segment below has none",
     "3: 0.900 to 2.200 m, 3 selected, No curve: the segment below has none",
     "4: above 2.200 m, 3 selected, No curve: the segment below has none",
   ]
 
-  screen = frame_after([three_breaks, break_keys("3"), tab]).text()
+  screen = with_2024_selected([three_breaks, break_keys("3"), tab]).text()
   parts = [
     "Stage m",
     "three breaks at most",
@@ -169,26 +161,26 @@ test "a fourth break is refused, in a dialog that still lists the three, lowest 
   expect parts
     .map(part => screen.find_bytes(part) else panic("{part} isn't shown"))[..6]
     .is_sorted()
-  expect frame_after([three_breaks, break_keys("3"), escape]).text()
-    == frame_after([three_breaks]).text()
-  expect frame_after([three_breaks, break_keys("3"), tab, down, down, delete]).text()
-    == frame_after([break_keys("0.5"), break_keys("0.9")]).text()
+  expect with_2024_selected([three_breaks, break_keys("3"), escape]).text()
+    == with_2024_selected([three_breaks]).text()
+  expect with_2024_selected([three_breaks, break_keys("3"), tab, down, down, delete]).text()
+    == with_2024_selected([break_keys("0.5"), break_keys("0.9")]).text()
 }
 
 test "breaks leave the search, its highlight and the selection alone" {
   search = "2024-0{down}{down}"
-  frame = frame_after([search, two_breaks])
+  frame = with_2024_selected([search, two_breaks])
   expect frame.text().contains("10 of 11 selected") and frame.text().contains("9 found")
   expect ui.highlighted_text(frame).contains("2024-03-10")
-  expect frame_after([search, ctrl_g, escape]).runs() == frame_after([search]).runs()
-  expect frame_after([search, break_keys("1"), ctrl_g, tab, delete]).runs()
-    == frame_after([search]).runs()
+  expect with_2024_selected([search, ctrl_g, escape]).runs() == with_2024_selected([search]).runs()
+  expect with_2024_selected([search, break_keys("1"), ctrl_g, tab, delete]).runs()
+    == with_2024_selected([search]).runs()
 }
 
 test "while one dialog is open, the other's key and the table's do nothing" {
   (opening, other) = each((ctrl_g, ctrl_d), (ctrl_d, ctrl_g))
-  expect frame_after([opening, each(other, ctrl_t, down, enter), escape]).runs()
-    == frame_after([]).runs()
+  expect with_2024_selected([opening, each(other, ctrl_t, down, enter), escape]).runs()
+    == with_2024_selected([]).runs()
 }
 
 test "Ctrl-Q quits from the dialog, without the break that was being typed" {
@@ -199,7 +191,7 @@ test "Ctrl-Q quits from the dialog, without the break that was being typed" {
 }
 
 test "the help names every key, on two lines" {
-  expect frame_after([two_breaks]).text().lines()[22..] == [
+  expect with_2024_selected([two_breaks]).text().lines()[22..] == [
     "enter toggle  ctrl+t all  escape clear  ctrl+o order",
     "ctrl+d datum  ctrl+g breaks  ctrl+q quit",
   ]

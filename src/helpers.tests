@@ -33,20 +33,7 @@ pub fn brook_gaugings() -> List<Gauging> {
 }
 
 // A river that changes its control at about 0.9 m and 2.2 m.
-pub const ford_csv = """
-  site,party,date,stage,discharge
-  Ford,Reid,2024-01-10,0.250,0.107
-  Ford,Reid,2024-02-10,0.400,0.645
-  Ford,Reid,2024-03-10,0.600,2.46
-  Ford,Reid,2024-04-10,0.900,7.62
-  Ford,Reid,2024-05-10,1.200,17.4
-  Ford,Reid,2024-06-10,1.600,32.3
-  Ford,Reid,2024-07-10,2.100,58.6
-  Ford,Reid,2024-08-10,2.500,99.0
-  Ford,Reid,2024-09-10,3.000,173
-  Ford,Reid,2024-10-10,3.500,246
-  Ford,Reid,2025-01-10,0.880,8.90
-  """
+pub const ford_csv: Str = embed "../demo/ford.csv"
 
 pub fn ford_gaugings() -> List<Gauging> {
   gauging.from_csv(ford_csv) catch _ { panic("the sample is valid") }
@@ -55,7 +42,10 @@ pub fn ford_gaugings() -> List<Gauging> {
 // The weir's first gauging is below the offset of the ford's curve, and its second is at the same
 // stage as one of the ford's.
 pub const ford_and_weir_csv = """
-  {ford_csv}
+  {ford_csv.trim_end()}
   Weir,Tane,2025-02-10,0.100,0.010
   Weir,Tane,2025-03-10,0.600,2.00
   """
+
+// A river whose staff was reset in March 2025, and which has one bad gauging.
+pub const river_csv: Str = embed "../demo/river.csv"

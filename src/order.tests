@@ -1,27 +1,13 @@
 // These tests put the rows in order through the view, on a screen of 80 by 24.
 import extra/term_ui as ui
 import extra/tui { Frame }
-import ./app { App }
-import ./gauging
-import ./helpers { ford_and_weir_csv, ford_csv }
+import ./helpers { ford_and_weir_csv, ford_csv, river_csv }
 import ./screen_helpers {
-  box_of, break_keys, ctrl_d, ctrl_g, ctrl_o, ctrl_t, delete, down, enter, escape, render, rows_of,
-  shift_keys, tab,
+  box_of, break_keys, ctrl_d, ctrl_g, ctrl_o, ctrl_t, delete, down, enter, escape, frame_after,
+  rows_of, select_2024, shift_keys, tab,
 }
 
-const select_2024 = "2024{ctrl_t}{escape}"
-
-// Returns the screen after each group of keys has been typed in turn.
-fn frame_after(groups: [Str], csv: Str = ford_and_weir_csv) -> Frame {
-  gaugings = gauging.from_csv(csv) catch e { panic("the file was refused: {e}") }
-  var app = App.new(Rating.new(gaugings)), session = ui.Session.new((80, 24))
-  for keys in groups {
-    _ = render(edit session, edit app)
-    session.send_keys(keys)
-  }
-
-  render(edit session, edit app)
-}
+fn weir_frame_after(groups: [Str]) -> Frame { frame_after(groups, ford_and_weir_csv) }
 
 // A row is named by its year and month, as in 24-01.
 fn month_in(row: Str) -> Text { row["[x] 20".size..].first_bytes(5) }
@@ -42,14 +28,14 @@ const by_stage = "25-02 24-01 24-02 24-03 25-03 25-01 24-04 24-05 24-06 24-07 24
 const by_deviation = "25-02 25-01 25-03 24-07 24-05 24-09 24-10 24-06 24-08 24-03 24-02 24-04 24-01"
 
 test "Ctrl-O puts the lowest stage first, and highlights it" {
-  frame = frame_after([select_2024, down.repeat(3), ctrl_o])
+  frame = weir_frame_after([select_2024, down.repeat(3), ctrl_o])
   expect count_of(frame) == "13 found, by stage" and months_of(frame) == by_stage
   expect highlighted_month(frame) == "25-02"
   expect box_of(frame) == ["Q = 13.5196 × (h - 0.123)^2.3460"]
 }
 
 test "a second Ctrl-O puts the worst first, whatever its sign, and selected or not" {
-  frame = frame_after([select_2024, ctrl_o, down, ctrl_o])
+  frame = weir_frame_after([select_2024, ctrl_o, down, ctrl_o])
   expect count_of(frame) == "13 found, by deviation" and months_of(frame) == by_deviation
   expect highlighted_month(frame) == "25-02"
   rows = rows_of(frame)
@@ -63,22 +49,22 @@ test "a second Ctrl-O puts the worst first, whatever its sign, and selected or n
 }
 
 test "the last order leads back to date order" {
-  frame = frame_after([select_2024, ctrl_o.repeat(2), down, ctrl_o])
+  frame = weir_frame_after([select_2024, ctrl_o.repeat(2), down, ctrl_o])
   expect count_of(frame) == "13 found" and months_of(frame) == by_date
-  expect frame.runs() == frame_after([select_2024]).runs()
+  expect frame.runs() == weir_frame_after([select_2024]).runs()
 }
 
 test "typing or clearing a search keeps the order" {
-  frame = frame_after([select_2024, ctrl_o, "2025"])
+  frame = weir_frame_after([select_2024, ctrl_o, "2025"])
   expect count_of(frame) == "3 found, by stage" and months_of(frame) == "25-02 25-03 25-01"
-  expect months_of(frame_after([select_2024, ctrl_o, "2025", escape])) == by_stage
+  expect months_of(weir_frame_after([select_2024, ctrl_o, "2025", escape])) == by_stage
 }
 
 test "Ctrl-O works when nothing is found" {
   keys = "{ctrl_o}20259{ctrl_o}"
-  expect count_of(frame_after([select_2024, keys])) == "0 found, by deviation"
-  expect months_of(frame_after([select_2024, keys, escape])) == by_deviation
-  expect months_of(frame_after([select_2024, keys, enter, ctrl_t, escape])) == by_deviation
+  expect count_of(weir_frame_after([select_2024, keys])) == "0 found, by deviation"
+  expect months_of(weir_frame_after([select_2024, keys, escape])) == by_deviation
+  expect months_of(weir_frame_after([select_2024, keys, enter, ctrl_t, escape])) == by_deviation
 }
 
 // "for" matches the Ford better than it does Okafor.
@@ -102,30 +88,31 @@ test "ties are in date order and then the file's, however well they match" {
 
 test "a shift puts the rows in order afresh, as does taking it back" {
   shift = shift_keys("2025-01-01", "60")
-  frame = frame_after([select_2024, ctrl_o, shift])
+  frame = weir_frame_after([select_2024, ctrl_o, shift])
   expect months_of(frame)
     == "25-02 24-01 24-02 24-03 25-03 24-04 25-01 24-05 24-06 24-07 24-08 24-09 24-10"
   expect rows_of(frame)[5].contains(" 0.900 ") and rows_of(frame)[6].contains(" 0.940 ")
-  expect months_of(frame_after([select_2024, ctrl_o, shift, ctrl_d, tab, tab, delete])) == by_stage
+  expect months_of(weir_frame_after([select_2024, ctrl_o, shift, ctrl_d, tab, tab, delete]))
+    == by_stage
 }
 
 test "the highlight stays on a gauging that a shift has moved" {
-  frame = frame_after([ctrl_o, down.repeat(5), shift_keys("2025-01-01", "5000")])
+  frame = weir_frame_after([ctrl_o, down.repeat(5), shift_keys("2025-01-01", "5000")])
   expect highlighted_month(frame) == "25-01" and months_of(frame).ends_with("25-01")
 }
 
 test "a break puts the rows in order afresh, by their deviations before rounding" {
   keys = ctrl_o.repeat(2) + break_keys("0.9") + break_keys("2.2")
-  frame = frame_after([select_2024, keys])
+  frame = weir_frame_after([select_2024, keys])
   expect months_of(frame)
     == "25-02 25-01 25-03 24-03 24-06 24-05 24-02 24-09 24-08 24-04 24-07 24-10 24-01"
   expect rows_of(frame)[8..10].all(row => row.ends_with(" -1.3%"))
-  expect months_of(frame_after([select_2024, keys, "{ctrl_g}{tab}{delete}".repeat(2)]))
+  expect months_of(weir_frame_after([select_2024, keys, "{ctrl_g}{tab}{delete}".repeat(2)]))
     == by_deviation
 }
 
 test "the rows that have no curve come last" {
-  frame = frame_after([select_2024, break_keys("2.7"), ctrl_o.repeat(2)])
+  frame = weir_frame_after([select_2024, break_keys("2.7"), ctrl_o.repeat(2)])
   expect months_of(frame)
     == "25-02 25-01 25-03 24-05 24-07 24-02 24-08 24-01 24-04 24-06 24-03 24-09 24-10"
   rows = rows_of(frame)
@@ -134,10 +121,10 @@ test "the rows that have no curve come last" {
 }
 
 test "with nothing selected, the rows by deviation are in date order until there's a curve" {
-  frame = frame_after([ctrl_o.repeat(2)])
+  frame = weir_frame_after([ctrl_o.repeat(2)])
   expect count_of(frame) == "13 found, by deviation" and months_of(frame) == by_date
   expect rows_of(frame).all(row => row.ends_with(" -"))
-  expect months_of(frame_after([ctrl_o.repeat(2), "2024{ctrl_t}"]))
+  expect months_of(weir_frame_after([ctrl_o.repeat(2), "2024{ctrl_t}"]))
     == by_deviation["25-02 25-01 25-03 ".size..]
 }
 
@@ -156,19 +143,18 @@ test "off curve comes before a deviation of any size, and equal deviations are i
 
 test "the highlight follows a toggled gauging, so a second Enter takes back the first" {
   keys = ctrl_o.repeat(2) + down.repeat(each(0..13))
-  before = frame_after([select_2024, keys])
-  expect highlighted_month(frame_after([select_2024, keys, enter])) == highlighted_month(before)
-  expect frame_after([select_2024, keys, enter.repeat(2)]).runs() == before.runs()
+  before = weir_frame_after([select_2024, keys])
+  expect highlighted_month(weir_frame_after([select_2024, keys, enter]))
+    == highlighted_month(before)
+  expect weir_frame_after([select_2024, keys, enter.repeat(2)]).runs() == before.runs()
 }
 
 test "a second Ctrl-T takes back the first, but for the highlight by deviation" {
   (presses, moves) = (each(1, 2), down.repeat(each(0..13)))
   keys = ctrl_o.repeat(presses)
-  expect frame_after([select_2024, keys, moves, ctrl_t.repeat(2)]).runs()
-    == frame_after([select_2024, keys, if presses == 2 { "" } else { moves }]).runs()
+  expect weir_frame_after([select_2024, keys, moves, ctrl_t.repeat(2)]).runs()
+    == weir_frame_after([select_2024, keys, if presses == 2 { "" } else { moves }]).runs()
 }
-
-const river_csv: Str = embed "../demo/river.csv"
 
 // Expects that the top row on the screen is the highlighted one, and has this date and deviation.
 fn expect_highlight_on_top(frame: Frame, date: Str, deviation: Str) {
@@ -210,8 +196,8 @@ test "by stage, the highlight stays on its gauging as a shift moves it to the ne
 
 test "Ctrl-O does nothing while a dialog is open" {
   opened = "{ctrl_o}{down}{each(ctrl_d, ctrl_g)}"
-  expect frame_after([select_2024, opened, ctrl_o]).runs()
-    == frame_after([select_2024, opened]).runs()
-  expect frame_after([select_2024, "{opened}{ctrl_o}{escape}"]).runs()
-    == frame_after([select_2024, ctrl_o, down]).runs()
+  expect weir_frame_after([select_2024, opened, ctrl_o]).runs()
+    == weir_frame_after([select_2024, opened]).runs()
+  expect weir_frame_after([select_2024, "{opened}{ctrl_o}{escape}"]).runs()
+    == weir_frame_after([select_2024, ctrl_o, down]).runs()
 }

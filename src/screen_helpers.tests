@@ -2,6 +2,9 @@
 import extra/term_ui as ui
 import extra/tui { Frame }
 import ./app { App }
+import ./gauging
+import ./helpers { sample_csv }
+import ./rating { Rating }
 import ./view
 
 pub const up = "\x1b[A"
@@ -19,6 +22,11 @@ pub const ctrl_q = "\x11"
 pub const ctrl_t = "\x14"
 pub const ctrl_u = "\x15"
 
+pub const toggle_2024 = "2024{ctrl_t}"
+
+// This also clears the search. Type it as a group of its own, or its Escape would be read as Alt.
+pub const select_2024 = toggle_2024 + escape
+
 pub fn shift_keys(date: Str, millimetres: Str) -> Text {
   "{ctrl_d}{date}{enter}{millimetres}{enter}"
 }
@@ -27,6 +35,19 @@ pub fn break_keys(stage: Str) -> Text { "{ctrl_g}{stage}{enter}" }
 
 pub fn render(edit session: ui.Session, edit app: App) -> Frame {
   session.render((edit provider) => with ui.View = edit provider { view.show(edit app) })
+}
+
+// Opens this CSV file at 80 by 24, with nothing selected, and returns the screen after each group
+// of keys has been typed in turn.
+pub fn frame_after(groups: [Str], csv: Str = sample_csv) -> Frame {
+  gaugings = gauging.from_csv(csv) catch e { panic("the file was refused: {e}") }
+  var app = App.new(Rating.new(gaugings)), session = ui.Session.new((80, 24))
+  for keys in groups {
+    _ = render(edit session, edit app)
+    session.send_keys(keys)
+  }
+
+  render(edit session, edit app)
 }
 
 // Leaves one space between words, so that tests don't depend on the columns' widths.

@@ -1,25 +1,13 @@
 // A Session runs the view with no terminal.
-import extra/tui { Frame }
 import ./curve
 import ./gauging { Gauging, Metres }
-import ./helpers { brook_gaugings, ford_gaugings, sample_gaugings }
+import ./helpers { brook_csv, ford_csv, sample_gaugings }
 import ./screen_helpers {
-  break_keys, ctrl_d, ctrl_g, ctrl_q, ctrl_t, ctrl_u, delete, down, enter, escape, render, rows_of,
-  shift_keys, squeezed, tab, up,
+  break_keys, ctrl_d, ctrl_g, ctrl_q, ctrl_t, ctrl_u, delete, down, enter, escape, frame_after,
+  render, rows_of, shift_keys, squeezed, tab, up,
 }
 
 const select_first_three = "{enter}{down}{enter}{down}{enter}"
-
-// Returns the screen after each group of keys has been typed in turn.
-fn frame_after(groups: [Str], gaugings: List<Gauging> = sample_gaugings()) -> Frame {
-  var app = App.new(Rating.new(gaugings)), session = ui.Session.new((80, 24))
-  for keys in groups {
-    _ = render(edit session, edit app)
-    session.send_keys(keys)
-  }
-
-  render(edit session, edit app)
-}
 
 fn highlighted_after(groups: [Str]) -> Text { squeezed(ui.highlighted_text(frame_after(groups))) }
 
@@ -53,7 +41,7 @@ test "three gaugings bring the curve, and every gauging's deviation" {
 }
 
 test "a small stream's flows have the figures to check its deviations by" {
-  frame = frame_after([ctrl_t], brook_gaugings())
+  frame = frame_after([ctrl_t], brook_csv)
   expect frame.text().contains("Q = 0.94298 × (h - 0.033)^2.4175")
   expect rows_of(frame) == [
     "[x] 2024-01-02 Site 1 Team 2 0.100 0.00140 +2.2%",
@@ -152,7 +140,7 @@ test "Delete takes back the highlighted shift when their list has scrolled" {
   expect rows_of(frame_after([shifts, reach_seventh, delete]))[4].contains(" 0.591 +191mm ")
 }
 
-fn ford_screen_after(groups: [Str]) -> Text { frame_after(groups, ford_gaugings()).text() }
+fn ford_screen_after(groups: [Str]) -> Text { frame_after(groups, ford_csv).text() }
 
 test "the datum dialog explains one mistake at a time, and opens again empty" {
   wrong = shift_keys("soon", "1.5")
@@ -257,7 +245,7 @@ test "the characters that matched are underlined" {
 }
 
 test "a name is shown and underlined with its own apostrophe" {
-  runs = frame_after([each("o'nl", "o’nl")], brook_gaugings()).runs().flat_map(row => row)
+  runs = frame_after([each("o'nl", "o’nl")], brook_csv).runs().flat_map(row => row)
   expect runs.filter(run => run.style.underline).map(run => run.text).join(" ") == "O’N l O'N l"
 }
 
@@ -267,7 +255,7 @@ test "Ctrl-T toggles just the gaugings that were found, and a second one takes t
 }
 
 test "Ctrl-T toggles just the gaugings of a numbered site" {
-  frame = frame_after(["site 2", ctrl_t], brook_gaugings())
+  frame = frame_after(["site 2", ctrl_t], brook_csv)
   expect frame.text().contains("2 of 5 selected")
   expect rows_of(frame).map(row => Text(row.first_bytes(14)))
     == ["[x] 2024-02-12", "[x] 2025-04-01"]
