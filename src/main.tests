@@ -2,13 +2,14 @@
 import sockets { FakeSignals }
 import system { FakeDisk, FakeEnv, FakeLog, FakeStdin, FakeStdout }
 import unix { FakeStderr, FakeTerminal }
+import extra/tui
 import ./helpers { brook_csv, ford_and_weir_csv, ford_csv, sample_csv }
 import ./rating
+import ./screen_helpers {
+  break_keys, ctrl_c, ctrl_g, ctrl_o, ctrl_q, ctrl_t, delete, enter, shift_keys, tab, toggle_2024,
+}
 
-const ctrl_o = "\x0f"
-const ctrl_q = "\x11"
-const select_2024 = "2024\x14"
-const shift_all = "\x042000-01-01\r50\r"
+const shift_all = shift_keys("2000-01-01", "50")
 
 fn disk_with_gaugings() -> FakeDisk {
   var disk = FakeDisk.new()
@@ -25,6 +26,38 @@ with Env = FakeEnv { vars: Map(), arguments: ["river.csv", "choices.json"] },
   Stdout, Console = FakeStdout.new(),
   Terminal = FakeTerminal.new()
 
+pub data Outcome {
+  exit_code: u8,
+  // The last screen that was drawn.
+  screen: Text,
+  // What was printed once the terminal had been put back.
+  stdout: Text,
+  stderr: List<Text>,
+}
+
+// Runs main at 80 by 24, and types a group of keys each second. The last group has to end the
+// session.
+pub fn session(groups: [Str]) -> Outcome {
+  run_as_written()  // If a key were lost, the program would rightly keep running.
+  Stdout.out.clear()
+  Stderr.bytes.clear()
+  for at, keys in groups { Stdin.after(1s * (at + 1), keys) }
+  exit_code = main()
+
+  output = Stdout.out.utf8_lossy()
+  (drawn, printed) = output.cut_text("\x1b[?1049l")
+  var pane = tui.Pane.new(80, 24, 0)
+  _ = pane.push(drawn.bytes)
+  Outcome {
+    exit_code,
+    screen: pane.frame(0).text(),
+    stdout: printed else "",
+    stderr: lines_of(Stderr.bytes.utf8_lossy()),
+  }
+}
+
+pub fn lines_of(text: Str) -> List<Text> { text.lines().map(line => Text(line)) }
+
 test "Ctrl-Q quits, and the terminal is put back" {
   // If the key were lost, the program would rightly keep running.
   run_as_written()
@@ -35,7 +68,7 @@ test "Ctrl-Q quits, and the terminal is put back" {
 
 test "Ctrl-C isn't a success" {
   run_as_written()
-  Stdin.after(1s, "\x03")
+  Stdin.after(1s, ctrl_c)
   expect main() == 130
 }
 
@@ -69,7 +102,7 @@ fn untidy_csv() -> Text {
 test "a spreadsheet's empty rows change neither the gaugings nor the curve" {
   run_as_written()
   Fs.files["river.csv"] = untidy_csv().into_bytes()
-  Stdin.after(1s, "\x14{ctrl_q}")
+  Stdin.after(1s, "{ctrl_t}{ctrl_q}")
   expect main() == 0 and Stdout.out.ends_with("Q = 0.94298 × (h - 0.033)^2.4175\n")
   expect load_sheet("river.csv").gaugings == gauging.from_csv(brook_csv)
 }
@@ -94,7 +127,7 @@ fn saved_rating() -> rating.Rating {
 
 test "the next session carries on from the choices, and applies each shift once" {
   run_as_written()
-  Stdin.after(1s, "{select_2024}{shift_all}{ctrl_q}")
+  Stdin.after(1s, "{toggle_2024}{shift_all}{ctrl_q}")
   expect main() == 0
   Stdin.after(1s, ctrl_q)
   expect main() == 0 and Stdout.out.ends_with("Q = 10.0000 × (h - 0.250)^2.0000\n")
@@ -107,20 +140,20 @@ const ford_lines = """
   3: above 2.200 m, 3 selected, Q = 95.8401 × (h - 1.465)^1.3379, rms 1.4%
   """
 
-// Runs a session, and returns what it printed once the terminal was put back.
+// Types the keys and quits at once, which has to succeed.
 fn printed_after(keys: Str) -> Text {
-  Stdin.after(1s, "{keys}{ctrl_q}")
-  expect main() == 0
-  Stdout.out.utf8_lossy().split_text("\x1b[?1049l").last() else panic("a split has a last part")
+  outcome = session(["{keys}{ctrl_q}"])
+  expect outcome.exit_code == 0
+  outcome.stdout
 }
 
 test "quitting prints each segment's line, and the next session has the same breaks" {
   run_as_written()
   Fs.files["river.csv"] = copy ford_csv.bytes
-  expect printed_after(select_2024) == "Q = 13.5196 × (h - 0.123)^2.3460\n"
+  expect printed_after(toggle_2024) == "Q = 13.5196 × (h - 0.123)^2.3460\n"
   without_breaks = copy Fs.files["choices.json"]
 
-  expect printed_after("\x072.2\r\x070.9\r") == "{ford_lines}\n"
+  expect printed_after(break_keys("2.2") + break_keys("0.9")) == "{ford_lines}\n"
   expect printed_after("") == "{ford_lines}\n"
   expect saved_rating() == rating.Rating.with_choices(
     load_sheet("river.csv").gaugings,
@@ -129,7 +162,7 @@ test "quitting prints each segment's line, and the next session has the same bre
     [0.9, 2.2],
   )
 
-  expect printed_after("\x07\t\x1b[3~".repeat(2)) == "Q = 13.5196 × (h - 0.123)^2.3460\n"
+  expect printed_after("{ctrl_g}{tab}{delete}".repeat(2)) == "Q = 13.5196 × (h - 0.123)^2.3460\n"
   expect Fs.files["choices.json"] == without_breaks
 }
 
@@ -140,13 +173,12 @@ test "the order is neither printed nor saved, and the next session opens in date
   expect printed_after(ctrl_o) == "No curve: select at least three gaugings\n"
   expect not Fs.files.has("choices.json")
 
-  expect printed_after(select_2024) == equation
+  expect printed_after(toggle_2024) == equation
   saved = copy Fs.files["choices.json"]
   _ = Fs.files.swap_remove("choices.json")
-  expect printed_after("{ctrl_o.repeat(each(1, 2))}{select_2024}") == equation
+  expect printed_after("{ctrl_o.repeat(each(1, 2))}{toggle_2024}") == equation
   expect Fs.files["choices.json"] == saved
 
-  Stdout.out.clear()
   expect printed_after("") == equation
   screen = Stdout.out.utf8_lossy()
   expect screen.contains("10 of 13 selected") and not screen.contains("found, by")
@@ -158,7 +190,8 @@ test "the order is neither printed nor saved, and the next session opens in date
 test "a line that's too long for the screen is printed unwrapped" {
   run_as_written()
   Fs.files["river.csv"] = copy ford_csv.bytes
-  printed = printed_after("{select_2024}\x042000-01-01\r100000000\r\x07100000.9\r")
+  printed =
+    printed_after(toggle_2024 + shift_keys("2000-01-01", "100000000") + break_keys("100000.9"))
   expect printed.lines()[0]
     == "1: up to 100000.900 m, 4 selected, Q = 13.9021 × (h - 100000.115)^2.4318, rms 1.8%"
 }
@@ -174,7 +207,7 @@ test "flows that rise, but not from the flow at the break, are given that reason
   run_as_written()
   Fs.files["river.csv"] = csv_with_flows(4, [5, 6, 7])
   reason = "the selected flows don't rise from the 7.716 m³/s at the break"
-  expect printed_after("\x14\x070.9\r")
+  expect printed_after(ctrl_t + break_keys("0.9"))
     .ends_with("\n2: above 0.900 m, 3 selected, No curve: {reason}\n")
 }
 
@@ -182,21 +215,21 @@ test "flows that fall in the lowest segment don't rise with the stage" {
   run_as_written()
   Fs.files["river.csv"] = csv_with_flows(0, [7, 6, 5])
   reason = "No curve: the selected flows don't rise with the stage"
-  expect printed_after("\x14") == "{reason}\n"
-  expect printed_after("\x072\r").starts_with("1: up to 2.000 m, 3 selected, {reason}\n")
+  expect printed_after(ctrl_t) == "{reason}\n"
+  expect printed_after(break_keys("2")).starts_with("1: up to 2.000 m, 3 selected, {reason}\n")
 }
 
 test "a name is saved with the apostrophe that the file has, whichever found it" {
   run_as_written()
   Fs.files["river.csv"] = copy brook_csv.bytes
-  Stdin.after(1s, "o'neil\x14{ctrl_q}")
+  Stdin.after(1s, "o'neil{ctrl_t}{ctrl_q}")
   expect main() == 0 and saved_rating().selected == [false, false, true, true, false]
   expect Fs.files["choices.json"].contains(each("O’Neil", "O'Neil"))
 }
 
 test "a change just before SIGTERM is saved" {
   run_as_written()
-  Stdin.after(1s, select_2024)
+  Stdin.after(1s, toggle_2024)
   Signals.after(1010ms, :term)
   _ = main()
   expect saved_rating().selected_count() == 3
@@ -205,7 +238,7 @@ test "a change just before SIGTERM is saved" {
 test "choices that can't be saved are reported at once, and printed at the end" {
   run_as_written()
   Fs.free_bytes = 0
-  Stdin.after(1s, select_2024)
+  Stdin.after(1s, toggle_2024)
   Stdin.after(2s, ctrl_q)
   expect main() == 1
   expect Stdout.out.contains("Not saved") and Stdout.out.contains(`"date": "2024-11-03"`)
@@ -214,7 +247,7 @@ test "choices that can't be saved are reported at once, and printed at the end" 
 test "a save that failed is tried again without being asked" {
   run_as_written()
   Fs.failing_syncs = 1
-  Stdin.after(1s, select_2024)
+  Stdin.after(1s, toggle_2024)
   Stdin.after(3s, ctrl_q)
   expect main() == 0 and Stdout.out.contains("Not saved")
   expect saved_rating().selected_count() == 3
@@ -229,7 +262,7 @@ test "a shift is saved, even if nothing else has changed" {
 test "the gaugings are left alone, even if they're named as the choices file too" {
   run_as_written()
   Env.arguments = ["river.csv", "river.csv"]
-  Stdin.after(1s, "{select_2024}{ctrl_q}")
+  Stdin.after(1s, "{toggle_2024}{ctrl_q}")
   expect main() == 1 and Fs.files["river.csv"] == sample_csv
 }
 
@@ -242,7 +275,7 @@ test "a file that doesn't hold choices is refused and left alone" {
 
 test "the screen says if a selected gauging has gone from the CSV file" {
   run_as_written()
-  Stdin.after(1s, "{select_2024}{ctrl_q}")
+  Stdin.after(1s, "{toggle_2024}{ctrl_q}")
   expect main() == 0
   Fs.files["river.csv"] = sample_csv.replace("2.200", "2.210").into_bytes()
   Stdin.after(1s, ctrl_q)
@@ -252,10 +285,10 @@ test "the screen says if a selected gauging has gone from the CSV file" {
 test "a gauging that's taken out stays out, after its duplicate was deleted from the CSV file" {
   run_as_written()
   Fs.files["river.csv"] = "{sample_csv}\nFord,Reid,2025-06-01,0.400,0.44".into_bytes()
-  Stdin.after(1s, "\x14{ctrl_q}")
+  Stdin.after(1s, "{ctrl_t}{ctrl_q}")
   expect main() == 0
   Fs.files["river.csv"] = copy sample_csv.bytes
-  Stdin.after(1s, "ford\r{ctrl_q}")
+  Stdin.after(1s, "ford{enter}{ctrl_q}")
   expect main() == 0
   expect saved_rating().selected == [true, true, true, true, false]
 }

@@ -15,6 +15,7 @@ pub const enter = "\r"
 pub const tab = "\t"
 pub const escape = "\x1b"
 pub const delete = "\x1b[3~"
+pub const ctrl_c = "\x03"
 pub const ctrl_d = "\x04"
 pub const ctrl_g = "\x07"
 pub const ctrl_o = "\x0f"

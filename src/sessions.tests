@@ -5,8 +5,7 @@ import server/scenarios {
 }
 import ./helpers { sample_csv }
 import ./main
-
-const ctrl_q = "\x11"
+import ./screen_helpers { ctrl_q, enter }
 
 fn shows(picker: HostProcess, text: Str) -> Bool {
   becomes_true(2s, () => {
@@ -25,8 +24,8 @@ test "of two pickers that save at once, one wins and the other says that it didn
     (first, second) = (start_picker(), start_picker())
     expect shows(first, "0 of 5") and shows(second, "0 of 5")
     simulate(only: [], () => {
-      first.type_text("ford\r{ctrl_q}")
-      second.type_text("muller\r{ctrl_q}")
+      first.type_text("ford{enter}{ctrl_q}")
+      second.type_text("muller{enter}{ctrl_q}")
       _ = (first.wait_for_exit(1m), second.wait_for_exit(1m))
     })
 
@@ -43,10 +42,10 @@ test "a power cut at any moment leaves the earlier choices or the later ones" wi
     write_file("river.csv", sample_csv)
     picker = start_picker()
     expect shows(picker, "0 of 5")
-    picker.type_text("\r")
+    picker.type_text(enter)
     wait(1s)
     simulate(() => {
-      picker.type_text("ford\r")
+      picker.type_text("ford{enter}")
       wait(1s)
     })
 
@@ -63,7 +62,7 @@ test "the warning of a failed save goes once a save has worked" with scenarios {
     picker = start_picker()
     expect shows(picker, "0 of 5")
     set_disk_fault(:full)
-    picker.type_text("\r")
+    picker.type_text(enter)
     expect shows(picker, "Not saved")
     set_disk_fault(:ok)
     wait(1s)
@@ -77,9 +76,9 @@ test "the warning of a failed save goes if the change is taken back" with scenar
     picker = start_picker()
     expect shows(picker, "0 of 5")
     write_file("choices.json", "another program's")
-    picker.type_text("\r")
+    picker.type_text(enter)
     expect shows(picker, "Not saved")
-    picker.type_text("\r")
+    picker.type_text(enter)
     expect shows(picker, "0 of 5") and not shows(picker, "Not saved")
   })
 }

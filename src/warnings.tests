@@ -2,13 +2,12 @@
 import sockets { FakeSignals }
 import system { FakeDisk, FakeEnv, FakeLog, FakeStdin, FakeStdout }
 import unix { FakeStderr, FakeTerminal }
-import extra/tui
 import ./choices { Choices }
 import ./datum { Shift }
 import ./gauging { Gauging, Metres }
 import ./helpers { day, ford_csv }
-import ./main
-import ./screen_helpers { ctrl_q, ctrl_t }
+import ./main { Outcome, lines_of, session }
+import ./screen_helpers { ctrl_c, ctrl_q, ctrl_t, toggle_2024 }
 
 with Env = FakeEnv { vars: Map(), arguments: ["river.csv", "choices.json"] },
   Fs, Disk = FakeDisk.new(),
@@ -19,32 +18,18 @@ with Env = FakeEnv { vars: Map(), arguments: ["river.csv", "choices.json"] },
   Stdout, Console = FakeStdout.new(),
   Terminal = FakeTerminal.new()
 
-// What a session left behind. `shown` has the lines between the table and the key help.
-type Outcome { exit_code: u8, screen: Text, shown: List<Text>, stderr: List<Text>, stdout: Text }
-
-// Opens this CSV file, types the keys, and quits.
-fn session(csv: Str, keys: Str = "") -> Outcome {
-  run_as_written()
+// Opens this CSV file, types the keys, and quits once the screen has been drawn.
+fn opened(csv: Str, keys: Str = "") -> Outcome {
   Fs.files["river.csv"] = copy csv.bytes
-  Stdout.out.clear()
-  Stderr.bytes.clear()
-  Stdin.after(1s, keys)
-  Stdin.after(2s, ctrl_q)
-  exit_code = main.main()
-
-  output = Stdout.out.utf8_lossy()
-  (drawn, printed) = output.cut_text("\x1b[?1049l")
-  var pane = tui.Pane.new(80, 24, 0)
-  _ = pane.push(drawn.bytes)
-  screen = pane.frame(0).text()
-  lines = lines_of(screen)
-  last_row = lines.find_last_where(line => line.starts_with("["))
-  shown = if last_row is some(at) { lines[at + 1..22].filter(line => line != "") } else { [] }
-  stderr = lines_of(Stderr.bytes.utf8_lossy())
-  Outcome { exit_code, screen, shown, stderr, stdout: printed else "" }
+  session([keys, ctrl_q])
 }
 
-fn lines_of(text: Str) -> List<Text> { text.lines().map(line => Text(line)) }
+// Returns the lines between the table and the key help.
+fn shown(outcome: Outcome) -> List<Text> {
+  lines = lines_of(outcome.screen)
+  last_row = lines.find_last_where(line => line.starts_with("[")) else panic("there's no table")
+  lines[last_row + 1..22].filter(line => line != "")
+}
 
 fn joined(first: Int, last: Int) -> Text {
   "Lines {first} to {last} are read as one row, which may hide a gauging."
@@ -70,9 +55,9 @@ const ditto_parties_csv = """
 
 test "ditto marks that hide a gauging are warned of, on the screen and at the end" {
   (csv, warning) = each((ditto_notes_csv, joined(3, 4)), (ditto_parties_csv, joined(4, 6)))
-  outcome = session(csv)
+  outcome = opened(csv)
   expect outcome.screen.contains("0 of 3 selected")
-  expect outcome.shown == [warning] and outcome.stderr == [warning]
+  expect shown(outcome) == [warning] and outcome.stderr == [warning]
   expect outcome.stdout == "No curve: select at least three gaugings\n" and outcome.exit_code == 0
 }
 
@@ -83,14 +68,14 @@ test "a gauging isn't hidden by neighbouring dittos, the headings, or a line tha
     ("{headings},\"\n2024-01-10,1,1,a,b,c,\"\n2024-02-10,2,2,a,b,c,\n", joined(1, 2)),
     ("{headings}\n2024-01-10,1,1,a,b,\"\r2024-02-10,2,2,a,b,\"\n", joined(2, 2)),
   )
-  outcome = session(csv)
+  outcome = opened(csv)
   expect outcome.screen.contains("0 of 1 selected") and outcome.stderr == [warning]
 }
 
 test "warnings are written on quitting even if the save fails, but not after Ctrl-C" {
   interrupted = each(false, true)
   Fs.free_bytes = 0
-  outcome = session(ditto_notes_csv, if interrupted { "\x03" } else { ctrl_t })
+  outcome = opened(ditto_notes_csv, if interrupted { ctrl_c } else { ctrl_t })
   if interrupted {
     expect outcome.exit_code == 130 and outcome.stderr.is_empty()
   } else {
@@ -99,14 +84,14 @@ test "warnings are written on quitting even if the save fails, but not after Ctr
 }
 
 test "a note of two lines with few commas, or of one line with many, brings no warning" {
-  outcome = session("""
+  outcome = opened("""
     site,party,date,stage,discharge,notes
     Ford,Reid,2024-01-10,0.250,0.107,"ice, weed, wind, rain, mud
     see book"
     Ford,Reid,2024-02-10,0.400,0.645,"a, b, c, d, e, f"
     """)
   expect outcome.screen.contains("0 of 2 selected")
-  expect outcome.shown.is_empty() and outcome.stderr.is_empty()
+  expect shown(outcome).is_empty() and outcome.stderr.is_empty()
 }
 
 // What the screen has room for of a list of warnings.
@@ -138,7 +123,7 @@ fn expect_none_hidden(layout: Layout, dittos: [[Bool; 3]]) {
     lines.push(layout.line(texts, "{2001 + lines.size}-01-10,0.5,1"))
   }
 
-  outcome = session(lines.join("\n"))
+  outcome = opened(lines.join("\n"))
   if outcome.exit_code == 1 {
     expect Log.lines.any(message => message.contains("can't read the gaugings"))
     return
@@ -182,9 +167,9 @@ test "a row is warned of, by its lines, if one cell has a line break and the hea
     }
   }
 
-  outcome = session(csv)
+  outcome = opened(csv)
   expect outcome.screen.contains("0 of 8 selected")
-  expect outcome.stderr == expected and outcome.shown == shortened(expected)
+  expect outcome.stderr == expected and shown(outcome) == shortened(expected)
 }
 
 fn left_out(count: Str) -> Text {
@@ -192,24 +177,24 @@ fn left_out(count: Str) -> Text {
 }
 
 test "a corrected gauging is named as it was saved, until the correction is taken back" {
-  expect session(ford_csv, "2024{ctrl_t}").stderr.is_empty()
+  expect opened(ford_csv, toggle_2024).stderr.is_empty()
   saved = copy Fs.files["choices.json"]
 
-  corrected = session(ford_csv.replace("Reid,2024-10-10", "Reed,2024-10-10"))
+  corrected = opened(ford_csv.replace("Reid,2024-10-10", "Reed,2024-10-10"))
   lines: List<Text> = [left_out("1 gauging"), "2024-10-10, Ford, Reid, 3.500 m, 246.000 m³/s"]
-  expect corrected.shown == lines and corrected.stderr == lines
+  expect shown(corrected) == lines and corrected.stderr == lines
   expect corrected.stdout == "Q = 13.5955 × (h - 0.126)^2.3239\n" and corrected.exit_code == 0
   expect Fs.files["choices.json"] == saved
 
-  restored = session(ford_csv)
+  restored = opened(ford_csv)
   expect restored.screen.contains("10 of 11 selected")
-  expect restored.shown.is_empty() and restored.stderr.is_empty()
+  expect shown(restored).is_empty() and restored.stderr.is_empty()
 }
 
 test "the screen names three removed gaugings, and standard error names them all" {
-  _ = session(ford_csv, "2024{ctrl_t}")
+  _ = opened(ford_csv, toggle_2024)
   rows = lines_of(ford_csv)
-  outcome = session((rows[..6] + rows[11..]).join("\n"))
+  outcome = opened((rows[..6] + rows[11..]).join("\n"))
   lines: List<Text> = [
     left_out("5 gaugings"),
     "2024-06-10, Ford, Reid, 1.600 m, 32.300 m³/s",
@@ -218,21 +203,21 @@ test "the screen names three removed gaugings, and standard error names them all
     "2024-09-10, Ford, Reid, 3.000 m, 173.000 m³/s",
     "2024-10-10, Ford, Reid, 3.500 m, 246.000 m³/s",
   ]
-  expect outcome.shown == lines[..4] + ["and 2 more"] and outcome.stderr == lines
+  expect shown(outcome) == lines[..4] + ["and 2 more"] and outcome.stderr == lines
   expect outcome.stdout == "Q = 14.0222 × (h - 0.112)^2.4628\n"
 }
 
 test "a row that may hide a gauging is listed before the gaugings that it took out of the fit" {
-  _ = session(ford_csv, "2024{ctrl_t}")
+  _ = opened(ford_csv, toggle_2024)
   outcome =
-    session(ford_csv.replace("Reid,2024-02", "\",2024-02").replace("Reid,2024-03", "\",2024-03"))
+    opened(ford_csv.replace("Reid,2024-02", "\",2024-02").replace("Reid,2024-03", "\",2024-03"))
   lines: List<Text> = [
     joined(3, 4),
     left_out("2 gaugings"),
     "2024-02-10, Ford, Reid, 0.400 m, 0.645 m³/s",
     "2024-03-10, Ford, Reid, 0.600 m, 2.460 m³/s",
   ]
-  expect outcome.shown == lines and outcome.stderr == lines
+  expect shown(outcome) == lines and outcome.stderr == lines
 }
 
 // Each is a name as it's saved, and as a warning writes it.
@@ -289,7 +274,7 @@ test "each gauging that was selected is either in the fit or named, oldest first
   }
 
   rows = selection.filter(selected => selected.fate is not :removed).map(selected => selected.row())
-  outcome = session("site,party,date,stage,discharge\nWeir,Tane,2025-01-01,1,1\n{rows.join("")}")
+  outcome = opened("site,party,date,stage,discharge\nWeir,Tane,2025-01-01,1,1\n{rows.join("")}")
   expect outcome.screen.contains(" {kept_count} of {rows.size + 1} selected")
 
   named = [10, 11, 12].flat_map(number => lost.filter(line => line.starts_with("2024-01-{number}")))
@@ -299,14 +284,14 @@ test "each gauging that was selected is either in the fit or named, oldest first
     [left_out(lost.size.with_noun("gauging", "gaugings"))]
   }
 
-  expect outcome.stderr == heading + named and outcome.shown == heading + shortened(named)
+  expect outcome.stderr == heading + named and shown(outcome) == heading + shortened(named)
 }
 
 test "a gauging with long names takes one line, which is only cut short on the screen" {
   site = "Long reach ".repeat(1000).trim_suffix(" ")
-  _ = session(ford_csv.replace("Ford,Reid,2025", "{site},Reid,2025"), "2025{ctrl_t}")
-  outcome = session(ford_csv)
+  _ = opened(ford_csv.replace("Ford,Reid,2025", "{site},Reid,2025"), "2025{ctrl_t}")
+  outcome = opened(ford_csv)
   line = "2025-01-10, {site}, Reid, 0.880 m, 8.900 m³/s"
   expect outcome.stderr == [left_out("1 gauging"), line]
-  expect outcome.shown == [left_out("1 gauging"), "{line.first_bytes(79)}…"]
+  expect shown(outcome) == [left_out("1 gauging"), "{line.first_bytes(79)}…"]
 }
