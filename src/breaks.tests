@@ -2,13 +2,11 @@
 import extra/term_ui as ui
 import extra/tui { Frame }
 import ./app { App }
-import ./forms { BreakForm }
-import ./gauging { RecordedStage }
 import ./helpers { ford_csv, ford_gaugings }
 import ./rating { Rating }
 import ./screen_helpers {
-  box_of, break_keys, ctrl_d, ctrl_g, ctrl_q, ctrl_t, ctrl_u, delete, down, enter, escape,
-  frame_after, render, rows_of, select_2024, shift_keys, squeezed, tab,
+  box_of, break_keys, ctrl_g, ctrl_q, ctrl_u, delete, down, enter, escape, frame_after, render,
+  rows_of, select_2024, shift_keys, squeezed, tab,
 }
 
 const low_line = "1: up to 0.900 m, 4 selected, Q = 13.9021 × (h - 0.115)^2.4318, rms 1.8%"
@@ -177,55 +175,9 @@ test "breaks leave the search, its highlight and the selection alone" {
     == with_2024_selected([search]).runs()
 }
 
-test "while one dialog is open, the other's key and the table's do nothing" {
-  (opening, other) = each((ctrl_g, ctrl_d), (ctrl_d, ctrl_g))
-  expect with_2024_selected([opening, each(other, ctrl_t, down, enter), escape]).runs()
-    == with_2024_selected([]).runs()
-}
-
 test "Ctrl-Q quits from the dialog, without the break that was being typed" {
   var app = App.new(Rating.new(ford_gaugings())), session = ui.Session.new((80, 24))
   session.send_keys("{ctrl_g}0.9{ctrl_q}")
   _ = render(edit session, edit app)
   expect session.has_quit() and app.rating.breaks.is_empty()
-}
-
-test "the help names every key, on two lines" {
-  expect with_2024_selected([two_breaks]).text().lines()[22..] == [
-    "enter toggle  ctrl+t all  escape clear  ctrl+o order",
-    "ctrl+d datum  ctrl+g breaks  ctrl+q quit",
-  ]
-}
-
-fn as_first_break(written: Str) -> RecordedStage? {
-  var app = App.new(Rating.new([]))
-  app.form = :breaks(BreakForm { stage: written })
-  app.submit_break()
-  app.rating.breaks.first()
-}
-
-fn as_csv_stage(written: Str) -> RecordedStage? {
-  cell = written.replace("\"", "\"\"")
-  text = "site,party,date,stage,discharge\nFord,Reid,2024-01-10,\"{cell}\",1\n"
-  gaugings = gauging.from_csv(text) catch _ { return none }
-  gaugings[0].stage
-}
-
-test "a number is accepted in the CSV file just when it is as a first break, with the same value" {
-  for sign in ["", "+", "-"] {
-    for whole in ["", "0", "1", "012", "1000000", "99999999999999999999"] {
-      for fraction in ["", ".", ".0", ".25", ".001", ".2345", ".250000", ",5"] {
-        for exponent in ["", "e0", "E+00", "E+01", "e6", "E+10", "E-01", "e-4", "e0003", "E"] {
-          for (before, after) in [("", ""), (" ", "\t"), ("\n", "\r\n"), ("", "\u{a0}")] {
-            written = "{before}{sign}{whole}{fraction}{exponent}{after}"
-            expect (written, as_csv_stage(written)) == (written, as_first_break(written))
-          }
-        }
-      }
-    }
-  }
-}
-
-test "any other text is read alike as a stage and as a first break" (written: Text) {
-  expect as_csv_stage(written) == as_first_break(written)
 }

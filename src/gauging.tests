@@ -1,4 +1,7 @@
+import ./app { App }
+import ./forms { BreakForm }
 import ./helpers { day }
+import ./rating { Rating }
 
 const header = "site,party,date,stage,discharge\n"
 
@@ -63,6 +66,39 @@ test "a stage that's refused gets the true reason, ahead of a later cell's" {
   )
   text = "{header}Weir,Oba,2025-03-01,{written},{each("1", "")}\n"
   expect from_csv(text) fails csv.RecordError(error) and "{error}" == "stage: {reason}, on line 2"
+}
+
+fn as_first_break(written: Str) -> RecordedStage? {
+  var app = App.new(Rating.new([]))
+  app.form = :breaks(BreakForm { stage: written })
+  app.submit_break()
+  app.rating.breaks.first()
+}
+
+fn as_csv_stage(written: Str) -> RecordedStage? {
+  cell = written.replace("\"", "\"\"")
+  text = "site,party,date,stage,discharge\nFord,Reid,2024-01-10,\"{cell}\",1\n"
+  gaugings = from_csv(text) catch _ { return none }
+  gaugings[0].stage
+}
+
+test "a number is accepted in the CSV file just when it is as a first break, with the same value" {
+  for sign in ["", "+", "-"] {
+    for whole in ["", "0", "1", "012", "1000000", "99999999999999999999"] {
+      for fraction in ["", ".", ".0", ".25", ".001", ".2345", ".250000", ",5"] {
+        for exponent in ["", "e0", "E+00", "E+01", "e6", "E+10", "E-01", "e-4", "e0003", "E"] {
+          for (before, after) in [("", ""), (" ", "\t"), ("\n", "\r\n"), ("", "\u{a0}")] {
+            written = "{before}{sign}{whole}{fraction}{exponent}{after}"
+            expect (written, as_csv_stage(written)) == (written, as_first_break(written))
+          }
+        }
+      }
+    }
+  }
+}
+
+test "any other text is read alike as a stage and as a first break" (written: Text) {
+  expect as_csv_stage(written) == as_first_break(written)
 }
 
 test "a heading that isn't used may be repeated" {

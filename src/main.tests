@@ -273,15 +273,6 @@ test "a file that doesn't hold choices is refused and left alone" {
   expect Fs.files["choices.json"] == sample_csv
 }
 
-test "the screen says if a selected gauging has gone from the CSV file" {
-  run_as_written()
-  Stdin.after(1s, "{toggle_2024}{ctrl_q}")
-  expect main() == 0
-  Fs.files["river.csv"] = sample_csv.replace("2.200", "2.210").into_bytes()
-  Stdin.after(1s, ctrl_q)
-  expect main() == 0 and Stdout.out.contains("1 gauging selected earlier")
-}
-
 test "a gauging that's taken out stays out, after its duplicate was deleted from the CSV file" {
   run_as_written()
   Fs.files["river.csv"] = "{sample_csv}\nFord,Reid,2025-06-01,0.400,0.44".into_bytes()

@@ -51,6 +51,14 @@ pub fn frame_after(groups: [Str], csv: Str = sample_csv) -> Frame {
   render(edit session, edit app)
 }
 
+pub fn screen_after(groups: [Str], csv: Str = sample_csv) -> Text {
+  frame_after(groups, csv).text()
+}
+
+pub fn highlighted_after(groups: [Str]) -> Text {
+  squeezed(ui.highlighted_text(frame_after(groups)))
+}
+
 // Leaves one space between words, so that tests don't depend on the columns' widths.
 pub fn squeezed(line: Str) -> Text { line.words().map(word => Text(word)).join(" ") }
 

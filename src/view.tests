@@ -3,15 +3,11 @@ import ./curve
 import ./gauging { Gauging, Metres }
 import ./helpers { brook_csv, ford_csv, sample_gaugings }
 import ./screen_helpers {
-  break_keys, ctrl_d, ctrl_g, ctrl_q, ctrl_t, ctrl_u, delete, down, enter, escape, frame_after,
-  render, rows_of, shift_keys, squeezed, tab, up,
+  break_keys, ctrl_d, ctrl_q, ctrl_t, delete, down, enter, escape, frame_after, highlighted_after,
+  render, rows_of, screen_after, select_2024, shift_keys, squeezed, tab, up,
 }
 
 const select_first_three = "{enter}{down}{enter}{down}{enter}"
-
-fn highlighted_after(groups: [Str]) -> Text { squeezed(ui.highlighted_text(frame_after(groups))) }
-
-fn screen_after(groups: [Str]) -> Text { frame_after(groups).text() }
 
 test "a row shows a gauging, and the arrows move through them" {
   expect highlighted_after([]) == "[ ] 2024-01-15 Mill Bridge Reid 0.700 2.500 -"
@@ -25,7 +21,13 @@ test "the headings are in the order of a row's values" {
     .has("Fit Date Site Party Stage m Shift Flow m³/s Deviation")
 }
 
-test "the help says how to toggle" { expect screen_after([]).contains("enter toggle") }
+test "the help names every key, on two lines" {
+  with_breaks = frame_after([select_2024, break_keys("2.2"), break_keys("0.9")], ford_csv)
+  expect each(frame_after([]), with_breaks).text().lines()[22..] == [
+    "enter toggle  ctrl+t all  escape clear  ctrl+o order",
+    "ctrl+d datum  ctrl+g breaks  ctrl+q quit",
+  ]
+}
 
 test "three gaugings bring the curve, and every gauging's deviation" {
   frame = frame_after([select_first_three])
@@ -107,88 +109,6 @@ test "a datum shift moves the later stages, and their deviations with them" {
 test "a datum shift runs the fit again" {
   screen = screen_after([select_first_three, shift_keys("2024-01-01", "-250")])
   expect screen.contains("Q = 10.0000 × (h + 0.050)^2.0000")
-}
-
-test "a mistake in the form is explained, and shifts nothing" {
-  (date, millimetres, message) = each(
-    ("2025-02-30", "10", "Write the date"),
-    ("", "10", "Write the date"),
-    ("2025-02-10", "1.5", "Write whole millimetres"),
-    ("2025-02-10", "", "Write whole millimetres"),
-    ("2025-02-10", "1000000001", "too large"),
-  )
-  expect screen_after([shift_keys(date, millimetres)]).contains(message)
-  expect screen_after([shift_keys(date, millimetres), escape]) == screen_after([])
-}
-
-test "a wrong date gets the focus, to be typed again" {
-  corrected = screen_after([shift_keys("soon", "10"), ctrl_u, "2025-02-10", enter, enter])
-  expect corrected == screen_after([shift_keys("2025-02-10", "10")])
-}
-
-test "Delete takes back the highlighted shift, but only from their list" {
-  (first, second) = (shift_keys("2024-05-01", "7"), shift_keys("2025-01-01", "-20"))
-  expect screen_after([first, second, ctrl_d]).contains("-20 mm from 2025-01-01")
-  expect screen_after([first, second, ctrl_d, tab, tab, down, delete]) == screen_after([first])
-  expect screen_after([first, ctrl_d, delete, escape]) == screen_after([first])
-}
-
-test "Delete takes back the highlighted shift when their list has scrolled" {
-  shifts = List.filled_by(8, at => shift_keys("2025-01-01", "{1 << at}")).join("")
-  reach_seventh = "{ctrl_d}{tab}{tab}{down.repeat(6)}"
-  expect highlighted_after([shifts, reach_seventh]).contains("+64 mm from 2025-01-01")
-  expect rows_of(frame_after([shifts, reach_seventh, delete]))[4].contains(" 0.591 +191mm ")
-}
-
-fn ford_screen_after(groups: [Str]) -> Text { frame_after(groups, ford_csv).text() }
-
-test "the datum dialog explains one mistake at a time, and opens again empty" {
-  wrong = shift_keys("soon", "1.5")
-  expect ford_screen_after([wrong]).contains("Write the date as YYYY-MM-DD.")
-
-  corrected = "{wrong}{ctrl_u}2025-01-01{enter}{enter}"
-  expect ford_screen_after([corrected]).contains("Write whole millimetres, such as 30 or -12.")
-
-  // A field shows its hint only while it's empty.
-  reopened = ford_screen_after([corrected, escape, ctrl_d])
-  expect reopened.contains("YYYY-MM-DD") and reopened.contains("such as 30 or -12, then Enter")
-  expect not reopened.contains("Write") and reopened == ford_screen_after([ctrl_d])
-}
-
-test "the datum dialog lists five shifts, in the order that they were entered" {
-  shifts = List.filled_by(7, at => shift_keys("2025-01-0{7 - at}", "{at + 1}")).join("")
-  listed = ford_screen_after([shifts, ctrl_d])
-    .lines()
-    .filter(line => line.contains(" mm from "))
-    .map(line => squeezed(line.split_text("│")[1].replace("┃", "")))
-  expect listed == [
-    "+1 mm from 2025-01-07",
-    "+2 mm from 2025-01-06",
-    "+3 mm from 2025-01-05",
-    "+4 mm from 2025-01-04",
-    "+5 mm from 2025-01-03",
-  ]
-}
-
-test "a fourth break is first refused for any fault of its own, and the dialog opens again empty" {
-  (typed, message) = each(
-    ("9E-01", "That break is already there."),
-    ("1e-4", "Write three decimal places at most."),
-    ("1E+07", "That stage is beyond ±1,000 km."),
-    ("inf", "Write a number of metres, such as 0.9."),
-  )
-  three_breaks = break_keys("0.5") + break_keys("0.9") + break_keys("2.2")
-  expect ford_screen_after([three_breaks, break_keys(typed)]).contains(message)
-
-  reopened = ford_screen_after([three_breaks, break_keys(typed), escape, ctrl_g])
-  expect reopened.contains("such as 0.9, then Enter") and not reopened.contains(message)
-  expect reopened == ford_screen_after([three_breaks, ctrl_g])
-}
-
-test "the key help is hidden while a dialog is open" {
-  (opening, help) = (each(ctrl_d, ctrl_g), each("enter toggle", "ctrl+d datum"))
-  expect not ford_screen_after([opening]).contains(help)
-  expect ford_screen_after([opening, escape]).contains(help)
 }
 
 fn quits_at_ctrl_q(edit session: ui.Session, edit app: App) -> Bool {

@@ -5,7 +5,7 @@ import unix { FakeStderr, FakeTerminal }
 import ./choices { Choices }
 import ./datum { Shift }
 import ./gauging { Gauging, Metres }
-import ./helpers { day, ford_csv }
+import ./helpers { day, ford_csv, sample_csv }
 import ./main { Outcome, lines_of, session }
 import ./screen_helpers { ctrl_c, ctrl_q, ctrl_t, toggle_2024 }
 
@@ -174,6 +174,12 @@ test "a row is warned of, by its lines, if one cell has a line break and the hea
 
 fn left_out(count: Str) -> Text {
   "Left out of the fit: {count} selected earlier, but no longer in the CSV file."
+}
+
+test "the screen says if a selected gauging has gone from the CSV file" {
+  expect opened(sample_csv, toggle_2024).exit_code == 0
+  outcome = opened(sample_csv.replace("2.200", "2.210"))
+  expect outcome.exit_code == 0 and outcome.screen.contains("1 gauging selected earlier")
 }
 
 test "a corrected gauging is named as it was saved, until the correction is taken back" {
