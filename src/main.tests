@@ -3,10 +3,11 @@ import sockets { FakeSignals }
 import system { FakeDisk, FakeEnv, FakeLog, FakeStdin, FakeStdout }
 import unix { FakeStderr, FakeTerminal }
 import extra/tui
-import ./helpers { brook_csv, ford_and_weir_csv, ford_csv, sample_csv }
+import ./helpers { brook_csv, ford_and_weir_csv, ford_csv, river_csv, sample_csv }
 import ./rating
 import ./screen_helpers {
-  break_keys, ctrl_c, ctrl_g, ctrl_o, ctrl_q, ctrl_t, delete, enter, shift_keys, tab, toggle_2024,
+  break_keys, ctrl_c, ctrl_g, ctrl_o, ctrl_q, ctrl_t, delete, enter, screen_after, shift_keys, tab,
+  toggle_2024,
 }
 
 const shift_all = shift_keys("2000-01-01", "50")
@@ -72,6 +73,13 @@ test "Ctrl-C isn't a success" {
   expect main() == 130
 }
 
+test "Ctrl-C prints no curve, but saves a change that was made just before it" {
+  Fs.files["river.csv"] = copy ford_csv.bytes
+  outcome = session(["{toggle_2024}{ctrl_c}"])
+  expect outcome.exit_code == 130 and outcome.stdout == ""
+  expect session([ctrl_q]).screen.contains("10 of 11 selected")
+}
+
 test "the terminal is put back after SIGTERM" {
   run_as_written()  // If the signal were lost, the program would rightly keep running.
   Signals.after(1s, :term)
@@ -82,6 +90,17 @@ test "the terminal is put back after SIGTERM" {
 test "it says so if there's no terminal" {
   Terminal.attached = false
   expect main() == 1 and Log.lines.any(line => line.contains("can't use the terminal"))
+}
+
+test "with no choices file named, or no such CSV file, it says so and writes nothing else" {
+  run_as_written()
+  (arguments, exit_code, reason): (List<Text>, u8, Str) = each(
+    (["river.csv"], 2, "too few arguments"),
+    (["nowhere.csv", "choices.json"], 1, "can't read the gaugings"),
+  )
+  Env.arguments = arguments
+  expect main() == exit_code and Log.lines.any(line => line.contains(reason))
+  expect Stdout.out.is_empty() and Fs.files.keys() == ["river.csv"]
 }
 
 test "a file that can't be used is refused with the reason" {
@@ -132,6 +151,19 @@ test "the next session carries on from the choices, and applies each shift once"
   Stdin.after(1s, ctrl_q)
   expect main() == 0 and Stdout.out.ends_with("Q = 10.0000 × (h - 0.250)^2.0000\n")
   expect Fs.files["river.csv"] == sample_csv
+}
+
+test "the river demo gives the curves that README.md shows" {
+  Fs.files["river.csv"] = copy river_csv.bytes
+  steps: [Str; 3] = [ctrl_t, shift_keys("2025-03-01", "60"), "2024-01{enter}"]
+  expect screen_after(steps[..1], river_csv).contains("Q = 12.5552 × (h - 0.051)^2.0037")
+  expect screen_after(steps[..2], river_csv).contains("Q = 14.0720 × (h - 0.118)^1.8605")
+
+  outcome = session(steps + [ctrl_q])
+  expect outcome.screen.contains("23 of 24 selected") and outcome.screen.contains(" 1 found")
+  expect outcome.screen.lines().any(line => line.starts_with("[ ]") and line.ends_with(" -18.1%"))
+  expect outcome.stdout == "Q = 14.2583 × (h - 0.122)^1.8375\n"
+  expect outcome.stderr.is_empty() and Log.lines.is_empty() and outcome.exit_code == 0
 }
 
 const ford_lines = """

@@ -189,6 +189,18 @@ test "by deviation, Ctrl-T and a break highlight the first row, but a refused br
   )
 }
 
+test "a wrong lowest gauging can look like the best row, until it's taken out" {
+  csv = ford_csv.replace("0.107", "0.0107")
+  frame = frame_after([select_2024, ctrl_o.repeat(2)], csv)
+  expect box_of(frame) == ["Q = 18.7936 × (h - 0.224)^2.0425"]
+  expect_highlight_on_top(frame, "2024-02-10", "+19.3%")
+  expect rows_of(frame)[10..] == ["[x] 2024-01-10 Ford Reid 0.250 0.0107 -1.7%"]
+
+  taken_out = frame_after([select_2024, ctrl_o.repeat(2), "2024-01{enter}"], csv)
+  expect rows_of(taken_out) == ["[ ] 2024-01-10 Ford Reid 0.250 0.0107 -89.4%"]
+  expect box_of(taken_out) == ["Q = 13.7830 × (h - 0.129)^2.3297"]
+}
+
 test "by stage, the highlight stays on its gauging as a shift moves it to the next row" {
   frame = frame_after([ctrl_o, down.repeat(3), shift_keys("2025-01-01", "60")], ford_csv)
   expect highlighted_month(frame) == "25-01" and month_in(rows_of(frame)[4]) == "25-01"

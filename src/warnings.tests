@@ -7,7 +7,7 @@ import ./datum { Shift }
 import ./gauging { Gauging, Metres }
 import ./helpers { day, ford_csv, sample_csv }
 import ./main { Outcome, lines_of, session }
-import ./screen_helpers { ctrl_c, ctrl_q, ctrl_t, toggle_2024 }
+import ./screen_helpers { ctrl_c, ctrl_q, ctrl_t, enter, toggle_2024 }
 
 with Env = FakeEnv { vars: Map(), arguments: ["river.csv", "choices.json"] },
   Fs, Disk = FakeDisk.new(),
@@ -195,6 +195,34 @@ test "a corrected gauging is named as it was saved, until the correction is take
   restored = opened(ford_csv)
   expect restored.screen.contains("10 of 11 selected")
   expect shown(restored).is_empty() and restored.stderr.is_empty()
+}
+
+test "selecting a corrected gauging leaves the warning, and deleting its old entry clears it" {
+  _ = opened(ford_csv, toggle_2024)
+  csv = ford_csv.replace("Reid,2024-10-10", "Reed,2024-10-10")
+  selected = opened(csv, "reed{enter}")
+  expect selected.screen.contains("10 of 11 selected")
+  expect shown(selected) == [left_out("1 gauging"), "2024-10-10, Ford, Reid, 3.500 m, 246.000 m³/s"]
+
+  var saved = Choices.from_json(Fs.files["choices.json"])
+  saved.selected.retain(entry => entry.party != "Reid" or entry.date != day("2024-10-10"))
+  Fs.files["choices.json"] = saved.to_json().into_bytes()
+  cleared = opened(csv)
+  expect cleared.screen.contains("10 of 11 selected")
+  expect cleared.stdout == "Q = 13.5196 × (h - 0.123)^2.3460\n"
+  expect shown(cleared).is_empty() and cleared.stderr.is_empty()
+}
+
+test "a removed duplicate is named until the end of the session that takes out its twin" {
+  _ = opened("{ford_csv}Ford,Reid,2025-01-10,0.880,8.90\n", ctrl_t)
+  lines: List<Text> = [left_out("1 gauging"), "2025-01-10, Ford, Reid, 0.880 m, 8.900 m³/s"]
+  reopened = opened(ford_csv)
+  expect reopened.screen.contains("11 of 11 selected") and shown(reopened) == lines
+  expect opened(ford_csv, "2025{enter}").stderr == lines
+
+  later = opened(ford_csv)
+  expect later.screen.contains("10 of 11 selected")
+  expect shown(later).is_empty() and later.stderr.is_empty()
 }
 
 test "the screen names three removed gaugings, and standard error names them all" {
