@@ -1,8 +1,13 @@
 // What several modules' tests share.
 import time
 import ./gauging { Gauging }
+import ./sheet
 
 pub fn day(text: Str) -> time.Date { time.Date.read(text) else panic("that isn't a date") }
+
+pub fn gaugings_in(csv: Str) -> List<Gauging> {
+  sheet.read(csv).gaugings catch e { panic("the file was refused: {e}") }
+}
 
 // These lie on Q = 10 (h - 0.2)^2, except for the last, which is 10% above it.
 pub const sample_csv = """
@@ -14,9 +19,7 @@ pub const sample_csv = """
   Ford,Reid,2025-06-01,0.400,0.44
   """
 
-pub fn sample_gaugings() -> List<Gauging> {
-  gauging.from_csv(sample_csv) catch _ { panic("the sample is valid") }
-}
+pub fn sample_gaugings() -> List<Gauging> { gaugings_in(sample_csv) }
 
 // A small stream, whose sites and parties have numbers and apostrophes.
 pub const brook_csv = """
@@ -28,16 +31,12 @@ pub const brook_csv = """
   Site 3,Team 1,2025-05-02,0.700,0.3456
   """
 
-pub fn brook_gaugings() -> List<Gauging> {
-  gauging.from_csv(brook_csv) catch _ { panic("the sample is valid") }
-}
+pub fn brook_gaugings() -> List<Gauging> { gaugings_in(brook_csv) }
 
 // A river that changes its control at about 0.9 m and 2.2 m.
 pub const ford_csv: Str = embed "../demo/ford.csv"
 
-pub fn ford_gaugings() -> List<Gauging> {
-  gauging.from_csv(ford_csv) catch _ { panic("the sample is valid") }
-}
+pub fn ford_gaugings() -> List<Gauging> { gaugings_in(ford_csv) }
 
 // The weir's first gauging is below the offset of the ford's curve, and its second is at the same
 // stage as one of the ford's.

@@ -8,7 +8,7 @@ import terminal
 import extra/term_ui as ui
 import ./app { App }
 import ./choices_file { ChoicesFile }
-import ./gauging { Gauging, JoinedRow }
+import ./sheet { Sheet }
 import ./view
 import ./warnings { Warnings }
 import ./wording
@@ -25,20 +25,16 @@ Options is cli.Cli { gaugings as "GAUGINGS", choices as "CHOICES" }
 const time_to_stop = 5s
 const save_interval = 250ms
 
-type Sheet { gaugings: List<Gauging>, joined_rows: List<JoinedRow> }
 type State { app: App, file: ChoicesFile }
 type Failure { message: LogLine }
 
 fn load_sheet(path: Path) -> Sheet {
-  sheet = {
-    text = io.read_text(path)
-    Sheet { gaugings: gauging.from_csv(text), joined_rows: gauging.joined_rows(text) }
-  } catch e {
+  loaded = sheet.read(io.read_text(path)) catch e {
     fail Failure { message: "can't read the gaugings: {e}" }
   }
 
-  if sheet.gaugings.is_empty() { fail Failure { message: "that file has no gaugings" } }
-  sheet
+  if loaded.gaugings.is_empty() { fail Failure { message: "that file has no gaugings" } }
+  loaded
 }
 
 fn load(options: Options) -> State {

@@ -3,7 +3,7 @@ import sockets { FakeSignals }
 import system { FakeDisk, FakeEnv, FakeLog, FakeStdin, FakeStdout }
 import unix { FakeStderr, FakeTerminal }
 import extra/tui
-import ./helpers { brook_csv, ford_and_weir_csv, ford_csv, river_csv, sample_csv }
+import ./helpers { brook_csv, brook_gaugings, ford_and_weir_csv, ford_csv, river_csv, sample_csv }
 import ./rating
 import ./screen_helpers {
   break_keys, ctrl_c, ctrl_g, ctrl_o, ctrl_q, ctrl_t, delete, enter, screen_after, shift_keys, tab,
@@ -123,7 +123,7 @@ test "a spreadsheet's empty rows change neither the gaugings nor the curve" {
   Fs.files["river.csv"] = untidy_csv().into_bytes()
   Stdin.after(1s, "{ctrl_t}{ctrl_q}")
   expect main() == 0 and Stdout.out.ends_with("Q = 0.94298 × (h - 0.033)^2.4175\n")
-  expect load_sheet("river.csv").gaugings == gauging.from_csv(brook_csv)
+  expect load_sheet("river.csv").gaugings == brook_gaugings()
 }
 
 test "an untidy file with a real fault is refused, and the message says where" {

@@ -2,8 +2,7 @@
 import extra/term_ui as ui
 import extra/tui { Frame }
 import ./app { App }
-import ./gauging
-import ./helpers { sample_csv }
+import ./helpers { gaugings_in, sample_csv }
 import ./rating { Rating }
 import ./view
 
@@ -41,8 +40,7 @@ pub fn render(edit session: ui.Session, edit app: App) -> Frame {
 // Opens this CSV file at 80 by 24, with nothing selected, and returns the screen after each group
 // of keys has been typed in turn.
 pub fn frame_after(groups: [Str], csv: Str = sample_csv) -> Frame {
-  gaugings = gauging.from_csv(csv) catch e { panic("the file was refused: {e}") }
-  var app = App.new(Rating.new(gaugings)), session = ui.Session.new((80, 24))
+  var app = App.new(Rating.new(gaugings_in(csv))), session = ui.Session.new((80, 24))
   for keys in groups {
     _ = render(edit session, edit app)
     session.send_keys(keys)

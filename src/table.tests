@@ -5,7 +5,7 @@ import ./app { App }
 import ./curve { Fit, Point }
 import ./datum { Shift }
 import ./gauging { Gauging, Metres, RecordedStage }
-import ./helpers { day, ford_gaugings, sample_gaugings }
+import ./helpers { day, ford_gaugings, gaugings_in, sample_gaugings }
 import ./wording
 import ./rating { Rating }
 import ./screen_helpers { box_of, page_down, render, rows_of }
@@ -109,7 +109,7 @@ fn expect_drawn(in_file: [Row], shifts: [Shift], breaks: Breaks = []) {
   chosen = rows.filter(row => row.is_selected).map(row => point_of(row.gauging, shifts))
   fits = plain_fits(chosen, breaks)
 
-  gaugings = gauging.from_csv(csv_of(in_file)) catch e { panic("the file was refused: {e}") }
+  gaugings = gaugings_in(csv_of(in_file))
   drawn =
     drawn_rows(Rating.with_choices(gaugings, rows.map(row => row.is_selected), shifts, breaks))
   expect drawn.size == rows.size

@@ -77,10 +77,7 @@ test "with no curve, the screen gives the reason and no deviations" {
     (["0.1,1", "0.2,2", "0.3,5"], "these gaugings don't settle the offset"),
   )
   rows = readings.map(reading => "Weir,Reid,2025-01-01,{reading}").join("\n")
-  var app = App.new(Rating.new(gauging.from_csv("site,party,date,stage,discharge\n{rows}")))
-  var session = ui.Session.new((80, 24))
-  session.send_keys(ctrl_t)
-  screen = render(edit session, edit app).text()
+  screen = screen_after([ctrl_t], "site,party,date,stage,discharge\n{rows}")
   expect screen.contains("No curve: {reason}") and not screen.contains("%")
 }
 

@@ -1,6 +1,7 @@
 // What the user is warned of about their files, both on the screen and when they quit.
 import printf
-import ./gauging { Gauging, JoinedRow }
+import ./gauging { Gauging }
+import ./sheet { JoinedRow }
 import ./wording
 
 pub type Warnings {

@@ -1,9 +1,12 @@
 import ./app { App }
 import ./forms { BreakForm }
+import ./gauging { Metres, RecordedStage }
 import ./helpers { day }
 import ./rating { Rating }
 
 const header = "site,party,date,stage,discharge\n"
+
+fn from_csv(text: Str) -> List<Gauging> { read(text).gaugings }
 
 test "a row is read with its stage exact to the millimetre" {
   expect from_csv("{header}Weir,\"Reid, Oba\",2025-03-01,-0.105,2.5\n") == [
@@ -137,7 +140,7 @@ type Commas = Int where 0 <= it <= 7
 fn blank_row(cells: [Blank]) -> Text { cells.map(cell => cell.written).join(",") }
 
 // Each gauging's stage is its position in `rows`.
-fn sheet(above: [List<Blank>], rows: [Row], ending: Str) -> Text {
+fn sheet_text(above: [List<Blank>], rows: [Row], ending: Str) -> Text {
   var text = "\u{feff}"
   for cells in above { text.add("{blank_row(cells)}{ending}") }
   text.add("\"unit\n(SI)\",Site,party,date,\"stage\n\",discharge,\"unit\n(SI)\"{ending}")
@@ -169,7 +172,7 @@ test "every gauging is read whole, wherever the blank rows are" (
     })
   }
 
-  expect from_csv(sheet(above, rows, each("\n", "\r\n")) + blank_row(last)) == expected
+  expect from_csv(sheet_text(above, rows, each("\n", "\r\n")) + blank_row(last)) == expected
 }
 
 fn refused_line(text: Str) -> Int? {
@@ -189,7 +192,7 @@ test "a row with a mark in any cell isn't skipped, and the message has its line"
   mark: Mark,
   position: Commas,
 ) {
-  before = sheet(above, rows, each("\n", "\r\n"))
+  before = sheet_text(above, rows, each("\n", "\r\n"))
 
   // The row has as many cells as the headings, or fewer, or more.
   after = ",".repeat(each(max(6 - position, 0), 0, 7))
