@@ -117,6 +117,7 @@ test "a break that's refused is explained, and changes nothing" {
     ("1000000.001", "beyond ±1,000 km"),
     ("-1000000.001", "beyond ±1,000 km"),
     ("99999999999999999999", "beyond ±1,000 km"),
+    ("1000000.0001", "beyond ±1,000 km"),
     ("0.900", "already there"),
     ("+.9000", "already there"),
   )

@@ -60,14 +60,14 @@ pub fn BreakForm.new_break(self, breaks: Breaks) -> RecordedStage {
     Metres.read(@stage.trim()) is some(typed) and typed == result
   }
 
-  stage = gauging.read_stage(@stage) else fail why_unreadable(@stage.trim())
+  stage = match gauging.read_stage(@stage) {
+    :valid(stage) => stage
+    :not_a_number => fail BreakMistake.not_a_number
+    :too_precise => fail BreakMistake.too_precise
+    :out_of_range | :out_of_range_and_inexact => fail BreakMistake.huge_stage
+  }
+
   if breaks.has(stage) { fail BreakMistake.repeated }
   if breaks.size == segments.max_breaks { fail BreakMistake.too_many }
   stage
-}
-
-// A number that isn't a stage has too many digits, either before its point or after it.
-fn why_unreadable(typed: Str) -> BreakMistake {
-  number = typed.to_float() else return :not_a_number
-  if number.abs() > 1e6 { :huge_stage } else { :too_precise }
 }

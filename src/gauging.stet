@@ -18,7 +18,21 @@ pub data Gauging {
   discharge: Discharge,
 }
 
+// What a text turned out to be, when it was read as a stage.
+pub type StageReading =
+  | valid(RecordedStage)
+  | not_a_number
+  | too_precise
+  | out_of_range
+  | out_of_range_and_inexact  // It has too many digits even for Metres, before or after its point.
+
 // Reads a stage as the user writes it, whether in the CSV file or as a break.
-pub fn read_stage(written: Str) -> RecordedStage? {
-  RecordedStage.of(try Metres.read(written.trim()))
+pub fn read_stage(written: Str) -> StageReading {
+  trimmed = written.trim()
+  if Metres.read(trimmed) is some(metres) {
+    return :valid(RecordedStage.of(metres) else return :out_of_range)
+  }
+
+  number = trimmed.to_float() else return :not_a_number
+  if number.abs() > 1e6 { :out_of_range_and_inexact } else { :too_precise }
 }

@@ -1,7 +1,7 @@
 // Reads the CSV file that lists the gaugings.
 import csv
 import time
-import ./gauging { Discharge, Gauging, Metres, read_stage }
+import ./gauging { Discharge, Gauging, read_stage }
 
 pub data Sheet {
   // These are in date order. Those of one day keep the file's order.
@@ -15,8 +15,8 @@ pub data JoinedRow { first_line: Size, last_line: Size }
 // The csv package would refuse 1.25E+00 as a Decimal, so a stage's cell is decoded as text.
 type StageCell = Text
   where not it.is_empty(), "is empty, but must be a number with at most 3 decimal places",
-    Metres.read(it.trim()) is not none, "must be a number with at most 3 decimal places",
-    read_stage(it) is not none, "must be -1000000 to 1000000"
+    read_stage(it) is :valid(_) | :out_of_range, "must be a number with at most 3 decimal places",
+    read_stage(it) is :valid(_), "must be -1000000 to 1000000"
 
 data CsvRow { site: Text, party: Text, date: time.Date, stage: StageCell, discharge: Discharge }
 
@@ -24,7 +24,7 @@ CsvRow is csv.Csv
 
 fn CsvRow.into_gauging(take self) -> Gauging {
   CsvRow { site, party, date, stage: cell, discharge } = take self
-  stage = read_stage(cell) else panic("a StageCell holds a stage")
+  :valid(stage) = read_stage(cell) else panic("a StageCell holds a stage")
   Gauging { site, party, date, stage, discharge }
 }
 

@@ -63,6 +63,8 @@ test "a stage that's refused gets the true reason, ahead of a later cell's" {
   (written, reason) = each(
     ("1.2345E+00", "must be a number with at most 3 decimal places"),
     ("1.25E", "must be a number with at most 3 decimal places"),
+    ("1000000.0001", "must be a number with at most 3 decimal places"),
+    ("1E+30", "must be a number with at most 3 decimal places"),
     (" ", "is empty, but must be a number with at most 3 decimal places"),
     ("1000000.001", "must be -1000000 to 1000000"),
     ("1E+07", "must be -1000000 to 1000000"),
