@@ -1,5 +1,5 @@
 // The orders that the table's rows can be in. A row is the index of its gauging.
-import ./rating { Rating }
+import ./rating { Deviation, Rating }
 
 // `as_found` is the search's own order, which is by date, or best match first.
 pub table Order | note: Str {
@@ -32,15 +32,11 @@ spec fn Order.allows(self, above: Size, below: Size, rating: Rating) -> Bool {
     :by_stage => rating.stage(above) <= rating.stage(below)
       and if rating.stage(above) == rating.stage(below) { above <= below }
     :by_deviation => match (rating.deviation(above), rating.deviation(below)) {
-      (some(ours), some(theirs)) => not (ours.abs() < theirs.abs())
+      (:percent(ours), :percent(theirs)) => not (ours.abs() < theirs.abs())
         and if ours.abs() == theirs.abs() { above <= below }
-      (none, some(_)) => rating.has_curve(above)
-      (some(_), none) => not rating.has_curve(below)
-      (none, none) => if rating.has_curve(above) == rating.has_curve(below) {
-        above <= below
-      } else {
-        rating.has_curve(above)
-      }
+      (:off_curve, :off_curve) | (:no_curve, :no_curve) => above <= below
+      (:off_curve, _) | (_, :no_curve) => true
+      (_, :off_curve) | (:no_curve, _) => false
     }
   }
 }
@@ -54,16 +50,19 @@ pub fn Order.sorted(self, take rows: List<Size>, rating: Rating) -> List<Size> {
   match self {
     :as_found => rows
     :by_stage => rows.sorted_by(index => (rating.stage(index), index))
-    :by_deviation => rows.sorted_by(index => (deviation_rank(rating, index), index))
+    :by_deviation => rows.sorted_by(index => (deviation_rank(rating.deviation(index)), index))
   }
 }
 
 // The worst gauging has the lowest rank. One that's off its curve is worse than any deviation, even
 // an infinite one, and one that has no curve is last. Unlike floats, the bits have an order for
 // every value.
-fn deviation_rank(rating: Rating, index: Size) -> (Int, u64) {
-  if rating.deviation(index) is some(percent) { return (1, ~percent.abs().ordered_bits()) }
-  if rating.has_curve(index) { (0, 0) } else { (2, 0) }
+fn deviation_rank(deviation: Deviation) -> (Int, u64) {
+  match deviation {
+    :off_curve => (0, 0)
+    :percent(percent) => (1, ~percent.abs().ordered_bits())
+    :no_curve => (2, 0)
+  }
 }
 
 // Sorts the rows again after the rating has changed. The cursor stays with its gauging, so that a

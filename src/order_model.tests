@@ -79,8 +79,8 @@ fn is_lower(rating: Rating, a: Size, b: Size) -> Bool { rating.stage(a) < rating
 fn is_worse(rating: Rating, a: Size, b: Size) -> Bool {
   if rating.segments[rating.segment_of(a)].fit is :no_curve(_) { return false }
   if rating.segments[rating.segment_of(b)].fit is :no_curve(_) { return true }
-  theirs = rating.deviation(b) else return false
-  ours = rating.deviation(a) else return true
+  :percent(theirs) = rating.deviation(b) else return false
+  :percent(ours) = rating.deviation(a) else return true
   ours.abs() > theirs.abs()
 }
 

@@ -23,6 +23,12 @@ pub type Rating {
       and every segment in @segments { segment.fit is :no_curve(_) }
   }
 
+// How a gauging stands to its segment's curve.
+pub type Deviation =
+  | percent(F64)
+  | off_curve  // The curve has no flow at the gauging's stage.
+  | no_curve
+
 // Starts with nothing selected, and no shifts or breaks.
 pub fn Rating.new(take gaugings: List<Gauging>) -> Rating {
   claim identical(result.gaugings.value, old gaugings)
@@ -74,29 +80,23 @@ pub fn Rating.segment_of(self, index: Size) -> Size {
   segments.index_of(@stage(index), @breaks)
 }
 
-// Whether this gauging's segment has a curve.
-pub fn Rating.has_curve(self, index: Size) -> Bool {
-  require index < @gaugings.size
-  claim result
-    == (fit_selected(@gaugings, @selected, @shifts, @breaks)[@segment_of(index)].fit is :fitted(_))
-
-  @segments[@segment_of(index)].fit is :fitted(_)
-}
-
-// This is worked out on each call, so there's nothing to go stale. It's none if the gauging's
-// segment has no curve, or that has no flow at this gauging's stage.
-pub fn Rating.deviation(self, index: Size) -> F64? {
+// This is worked out on each call, so there's nothing to go stale.
+pub fn Rating.deviation(self, index: Size) -> Deviation {
   require index < @gaugings.size
   claim match fit_selected(@gaugings, @selected, @shifts, @breaks)[@segment_of(index)].fit {
-    :fitted(fresh) => identical(result, fresh.deviation(Point {
+    :fitted(fresh) => match fresh.deviation(Point {
       stage: @stage(index),
       discharge: @gaugings[index].discharge,
-    }))
-    :no_curve(_) => result is none
+    }) {
+      some(percent) => identical(result, Deviation.percent(percent))
+      none => result is :off_curve
+    }
+    :no_curve(_) => result is :no_curve
   }
 
-  :fitted(current) = @segments[@segment_of(index)].fit else return none
-  current.deviation(Point { stage: @stage(index), discharge: @gaugings[index].discharge })
+  :fitted(current) = @segments[@segment_of(index)].fit else return :no_curve
+  point = Point { stage: @stage(index), discharge: @gaugings[index].discharge }
+  :percent(current.deviation(point) else return :off_curve)
 }
 
 pub fn Rating.toggle(edit self, index: Size) {

@@ -12,11 +12,11 @@ test "the third selected gauging brings a curve, and taking it out removes the c
   expect sample_with([0, 1]).segments[0].fit == :no_curve(:too_few_gaugings)
   expect sample_with([0, 1, 2]).segments[0].fit is :fitted(_)
   expect sample_with([0, 1, 2, 1]).segments[0].fit == :no_curve(:too_few_gaugings)
-  expect sample_with([0, 1, 2, 1]).deviation(0) is none
+  expect sample_with([0, 1, 2, 1]).deviation(0) is :no_curve
 }
 
 test "a gauging that's left out has a deviation too" {
-  expect sample_with([0, 1, 2]).deviation(4) is some(percent) and (percent - 10.0).abs() < 1e-6
+  expect sample_with([0, 1, 2]).deviation(4) is :percent(percent) and (percent - 10.0).abs() < 1e-6
 }
 
 test "toggling a gauging twice restores the selection and the curve" (

@@ -4,7 +4,7 @@ import extra/tui { Run, Style, StyledRange }
 import ./app { App }
 import ./dialogs
 import ./forms { BreakForm, DatumForm }
-import ./rating { Rating }
+import ./rating { Deviation, Rating }
 import ./search { Query }
 import ./wording
 
@@ -141,7 +141,7 @@ fn cell_text(rating: Rating, index: Size, column: Column) -> Text {
     :shift => shift_text((rating.stage(index) - gauging.stage).units)
     :discharge => wording.discharge(gauging.discharge)
     :segment => "{rating.segment_of(index) + 1}"
-    :deviation => deviation_text(rating, index)
+    :deviation => deviation_text(rating.deviation(index))
   }
 }
 
@@ -149,7 +149,10 @@ fn shift_text(millimetres: Int) -> Text {
   if millimetres == 0 { "" } else { "{wording.millimetres(millimetres)}mm" }
 }
 
-fn deviation_text(rating: Rating, index: Size) -> Text {
-  if rating.deviation(index) is some(percent) { return wording.deviation(percent) }
-  if rating.has_curve(index) { "off curve" } else { "-" }
+fn deviation_text(deviation: Deviation) -> Text {
+  match deviation {
+    :percent(percent) => wording.deviation(percent)
+    :off_curve => "off curve"
+    :no_curve => "-"
+  }
 }

@@ -91,7 +91,7 @@ test "a gauging at or below the offset is off the curve" {
   gaugings[4].stage = 0.2
   var rating = Rating.new(gaugings)
   for index in 0..3 { rating.toggle(index) }
-  expect deviation_text(rating, 4) == "off curve"
+  expect deviation_text(rating.deviation(4)) == "off curve"
 }
 
 test "a datum shift moves the later stages, and their deviations with them" {
