@@ -18,7 +18,7 @@ pub type App {
   // This is none unless a dialog is open.
   pub form: Form? = none,
   // What was amiss in the files when they were opened.
-  pub warnings: Frozen<Warnings> = Frozen.of(Warnings.new()),
+  pub readonly warnings: Frozen<Warnings>,
   // Why the latest choices aren't saved.
   pub save_error: Text? = none,
 }
@@ -30,13 +30,13 @@ pub type App {
   claim if @order is :as_found { @found == @query.find(@rating.gaugings) }
   claim @order.is_kept_by(@found, @rating)
 
-pub fn App.new(take rating: Rating) -> App {
+pub fn App.new(take rating: Rating, take warnings: Warnings = Warnings.new()) -> App {
   claim identical(result.rating, old rating)
   claim result.typed == "" and result.order is :as_found
 
   query = Query.new("", rating.gaugings)
   found = query.find(rating.gaugings)
-  App { rating, query, found }
+  App { rating, query, found, warnings: Frozen.of(warnings) }
 }
 
 // Nothing differs but the rating, the order of the rows and the highlight.

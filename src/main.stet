@@ -43,9 +43,7 @@ fn load(options: Options) -> State {
     fail Failure { message: "can't read the choices: {e}" }
   }
 
-  var app = App.new(rating)
-  app.warnings = Frozen.of(Warnings.new(joined_rows, file.missing))
-  State { app, file }
+  State { app: App.new(rating, Warnings.new(joined_rows, file.missing)), file }
 }
 
 // A save that fails is tried again, so the user can carry on while they free some space.
@@ -88,7 +86,7 @@ fn run(options: Options) -> ui.Ending {
   }
 
   if ending is :quit {
-    for line in state.app.warnings.in_full() { io.print_error(line) }
+    for line in state.app.warnings.lines() { io.print_error(line.text) }
   }
 
   save_or_print(options.choices.path(), edit state)

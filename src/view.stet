@@ -72,11 +72,9 @@ fn curve_panel(rating: Rating) {
 
 fn warnings(app: App) {
   style = Style { color: :yellow }
-  for line in app.warnings.joined_row_lines(max_listed) { ui.text(line, style: style) }
-  if app.warnings.missing_heading() is some(heading) { ui.text(heading, style: style) }
-
-  // Unlike a text, a label takes one line however long the names are.
-  for line in app.warnings.missing_lines(max_listed) { ui.label(line, style: style) }
+  for line in app.warnings.lines(max_listed) {
+    if line.wraps { ui.text(line.text, style: style) } else { ui.label(line.text, style: style) }
+  }
 
   if app.save_error is some(reason) { ui.text("Not saved: {reason}", style: ui.theme().error) }
 }
