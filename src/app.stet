@@ -59,18 +59,21 @@ pub fn App.search(edit self, typed: Str) {
   claim identical(@rating, old @rating)
   claim @typed == typed and @order == old @order
 
-  @typed = typed
-  @query = Query.new(typed, @rating.gaugings)
-  @found = @order.sorted(@query.find(@rating.gaugings), @rating)
-  @cursor = 0
+  @list_rows(typed, Query.new(typed, @rating.gaugings), @order)
 }
 
 pub fn App.step_order(edit self) {
   claim identical(self, App { ..old self, order: (old @order).next(), found: @found, cursor: 0 })
 
-  @order = @order.next()
-  @found = @order.sorted(@query.find(@rating.gaugings), @rating)
-  @cursor = 0
+  @list_rows(@typed, @query, @order.next())
+}
+
+// Lists the rows afresh for this search and order, and highlights the first.
+fn App.list_rows(edit self, take typed: Text, take query: Query, order: Order) {
+  proved require identical(query, Query.new(typed, @rating.gaugings))
+
+  @found = order.sorted(query.find(@rating.gaugings), @rating)
+  (@typed, @query, @order, @cursor) = (typed, query, order, 0)
 }
 
 pub fn App.toggle_highlighted(edit self) {
