@@ -112,11 +112,12 @@ pub fn Rating.toggle_each(edit self, indexes: Set<Size>) {
   claim identical(@gaugings, old @gaugings) and @shifts == old @shifts and @breaks == old @breaks
   claim every at in 0..@selected.size { (@selected[at] != (old @selected)[at]) == indexes.has(at) }
 
-  for at in 0..@selected.size {
-    if indexes.has(at) { @selected[at] = not @selected[at] }
+  var selected = copy @selected
+  for at in 0..selected.size {
+    if indexes.has(at) { selected[at] = not selected[at] }
   }
 
-  @segments = fit_selected(@gaugings, @selected, @shifts, @breaks)
+  @choose(selected, @shifts, @breaks)
 }
 
 pub fn Rating.add_shift(edit self, shift: Shift) {
@@ -129,8 +130,7 @@ pub fn Rating.add_shift(edit self, shift: Shift) {
       == if gauging.date < shift.from { 0 } else { shift.millimetres }
   }
 
-  @shifts.push(shift)
-  @segments = fit_selected(@gaugings, @selected, @shifts, @breaks)
+  @choose(@selected, @shifts + [shift], @breaks)
 }
 
 // Takes back the shift at this position in `shifts`.
@@ -146,8 +146,7 @@ pub fn Rating.remove_shift(edit self, position: Size) {
       == if gauging.date < shift.from { 0 } else { shift.millimetres }
   }
 
-  _ = @shifts.remove(position)
-  @segments = fit_selected(@gaugings, @selected, @shifts, @breaks)
+  @choose(@selected, @shifts[..position] + @shifts[position + 1..], @breaks)
 }
 
 pub fn Rating.add_break(edit self, stage: RecordedStage) {
@@ -157,8 +156,8 @@ pub fn Rating.add_break(edit self, stage: RecordedStage) {
   claim every earlier in old @breaks { @breaks.has(earlier) }
 
   position = segments.index_of(stage, @breaks)
-  @breaks = Breaks(@breaks[..position] + [stage] + @breaks[position..])
-  @segments = fit_selected(@gaugings, @selected, @shifts, @breaks)
+  breaks = Breaks(@breaks[..position] + [stage] + @breaks[position..])
+  @choose(@selected, @shifts, breaks)
 }
 
 // Takes away the break at this position in `breaks`.
@@ -167,8 +166,21 @@ pub fn Rating.remove_break(edit self, position: Size) {
   claim identical(self, Rating { ..old self, breaks: @breaks, segments: @segments })
   claim @breaks == (old @breaks)[..position] + (old @breaks)[position + 1..]
 
-  @breaks = Breaks(@breaks[..position] + @breaks[position + 1..])
-  @segments = fit_selected(@gaugings, @selected, @shifts, @breaks)
+  breaks = Breaks(@breaks[..position] + @breaks[position + 1..])
+  @choose(@selected, @shifts, breaks)
+}
+
+// Every change is made here, so that none has to remember the refit.
+fn Rating.choose(
+  edit self,
+  take selected: List<Bool>,
+  take shifts: List<Shift>,
+  take breaks: Breaks,
+) {
+  require selected.size == @gaugings.size
+
+  @segments = fit_selected(@gaugings, selected, shifts, breaks)
+  (@selected, @shifts, @breaks) = (selected, shifts, breaks)
 }
 
 fn fit_selected(
