@@ -1,10 +1,8 @@
 // The file that keeps the choices between sessions.
 import io
 import ./choices { Choices }
-import ./datum { Shift }
 import ./gauging { Gauging }
 import ./rating { Rating }
-import ./segments { Breaks }
 
 pub type ChoicesFile {
   // The selected gaugings that the CSV file no longer lists.
@@ -13,9 +11,8 @@ pub type ChoicesFile {
   contents: List<u8>?,
   // What the last save wrote, unless it succeeded. One that failed may still have reached the disk.
   unconfirmed: List<u8>? = none,
-  saved_selected: List<Bool>,
-  saved_shifts: List<Shift>,
-  saved_breaks: Breaks,
+  // The rating when the file was last read or saved. Its gaugings are shared, and not copied.
+  saved: Rating,
 }
 
 pub data ChangedElsewhere {}
@@ -36,15 +33,7 @@ pub fn open(path: Path, take gaugings: List<Gauging>) -> (ChoicesFile, Rating) {
   }
 
   choices.Restored { rating, missing } = saved.restore(gaugings)
-  file = ChoicesFile {
-    missing,
-    contents,
-    saved_selected: rating.selected,
-    saved_shifts: rating.shifts,
-    saved_breaks: rating.breaks,
-  }
-
-  (file, rating)
+  (ChoicesFile { missing, contents, saved: rating }, rating)
 }
 
 fn read_if_present(path: Path) -> List<u8>? {
@@ -52,10 +41,7 @@ fn read_if_present(path: Path) -> List<u8>? {
 }
 
 pub fn ChoicesFile.is_behind(self, rating: Rating) -> Bool {
-  @unconfirmed is not none
-    or @saved_selected != rating.selected
-    or @saved_shifts != rating.shifts
-    or @saved_breaks != rating.breaks
+  @unconfirmed is not none or not rating.has_choices_of(@saved)
 }
 
 pub fn ChoicesFile.json_for(self, rating: Rating) -> Text { Choices.of(rating, @missing).to_json() }
@@ -73,6 +59,5 @@ pub fn ChoicesFile.save(edit self, path: Path, rating: Rating) {
     wanted
   })
 
-  (@contents, @unconfirmed) = (wanted, none)
-  (@saved_selected, @saved_shifts, @saved_breaks) = (rating.selected, rating.shifts, rating.breaks)
+  (@contents, @unconfirmed, @saved) = (wanted, none, rating)
 }

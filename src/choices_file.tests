@@ -1,5 +1,6 @@
 import system { FakeDisk, FakeLog }
 import tasks
+import ./datum { Shift }
 import ./helpers { day, sample_gaugings }
 
 with Fs, Disk = FakeDisk.new(), Log = FakeLog.new()

@@ -56,6 +56,13 @@ pub fn Rating.with_choices(
 
 pub fn Rating.selected_count(self) -> Size { @selected.count(is_selected => is_selected) }
 
+pub fn Rating.has_choices_of(self, other: Rating) -> Bool {
+  // No choice is overlooked, so none can go unsaved.
+  claim if identical(@gaugings, other.gaugings) { result == identical(self, other) }
+
+  @selected == other.selected and @shifts == other.shifts and @breaks == other.breaks
+}
+
 // The recorded stage, with the datum shifts applied.
 pub fn Rating.stage(self, index: Size) -> Metres {
   require index < @gaugings.size
