@@ -86,7 +86,7 @@ pub fn App.toggle_highlighted(edit self) {
   }
 
   if @found.get(@cursor) is some(index) { @rating.toggle(index) }
-  @order.restore(edit @found, edit @cursor, @rating)
+  @order.sort_keeping_highlight(edit @found, edit @cursor, @rating)
 }
 
 pub fn App.toggle_found(edit self) {
@@ -99,7 +99,7 @@ pub fn App.toggle_found(edit self) {
   }
 
   @rating.toggle_each(Set.of(@found))
-  @order.restore_showing_worst(edit @found, edit @cursor, @rating)
+  @order.sort_showing_worst(edit @found, edit @cursor, @rating)
 }
 
 // Applies the shift and closes the form, or leaves it open to be corrected.
@@ -123,7 +123,7 @@ pub fn App.submit_shift(edit self) {
   }
 
   @rating.add_shift(shift)
-  @order.restore_showing_worst(edit @found, edit @cursor, @rating)
+  @order.sort_showing_worst(edit @found, edit @cursor, @rating)
   @form = none
 }
 
@@ -142,7 +142,7 @@ pub fn App.remove_highlighted_shift(edit self) {
 
   some(:datum(form)) = @form else return
   @rating.remove_shift(form.cursor)
-  @order.restore_showing_worst(edit @found, edit @cursor, @rating)
+  @order.sort_showing_worst(edit @found, edit @cursor, @rating)
   @form = none
 }
 
@@ -169,7 +169,7 @@ pub fn App.submit_break(edit self) {
   }
 
   @rating.add_break(stage)
-  @order.restore_showing_worst(edit @found, edit @cursor, @rating)
+  @order.sort_showing_worst(edit @found, edit @cursor, @rating)
   @form = none
 }
 
@@ -187,7 +187,7 @@ pub fn App.remove_highlighted_break(edit self) {
 
   some(:breaks(form)) = @form else return
   @rating.remove_break(form.cursor)
-  @order.restore_showing_worst(edit @found, edit @cursor, @rating)
+  @order.sort_showing_worst(edit @found, edit @cursor, @rating)
   @form = none
 }
 

@@ -67,7 +67,12 @@ fn deviation_rank(deviation: Deviation) -> (Int, u64) {
 
 // Sorts the rows again after the rating has changed. The cursor stays with its gauging, so that a
 // second Enter takes back the first.
-pub fn Order.restore(self, edit rows: List<Size>, edit cursor: Size, rating: Rating) {
+pub fn Order.sort_keeping_highlight(
+  self,
+  edit rows: List<Size>,
+  edit cursor: Size,
+  rating: Rating,
+) {
   proved require every index in rows { index < rating.gaugings.size }
   claim is_permutation(rows, old rows) and @is_kept_by(rows, rating)
   claim rows.get(cursor) == (old rows).get(old cursor)
@@ -80,11 +85,11 @@ pub fn Order.restore(self, edit rows: List<Size>, edit cursor: Size, rating: Rat
   if highlighted is some(index) { cursor = rows.find(index) else panic("a sort loses no row") }
 }
 
-// Like `restore`, but by deviation the cursor goes to the worst gauging. Any change but a single
-// toggle needs this, or the table could scroll that gauging out of sight.
-pub fn Order.restore_showing_worst(self, edit rows: List<Size>, edit cursor: Size, rating: Rating) {
+// Like `sort_keeping_highlight`, but by deviation the cursor goes to the worst gauging. Any change
+// but a single toggle needs this, or the table could scroll that gauging out of sight.
+pub fn Order.sort_showing_worst(self, edit rows: List<Size>, edit cursor: Size, rating: Rating) {
   proved require every index in rows { index < rating.gaugings.size }
 
-  @restore(edit rows, edit cursor, rating)
+  @sort_keeping_highlight(edit rows, edit cursor, rating)
   if self is :by_deviation { cursor = 0 }
 }
