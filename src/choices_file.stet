@@ -1,6 +1,6 @@
 // The file that keeps the choices between sessions.
 import io
-import ./choices { Choices }
+import ./choices { Choices, Restored }
 import ./gauging { Gauging }
 import ./rating { Rating }
 
@@ -26,13 +26,12 @@ pub fn open(path: Path, take gaugings: List<Gauging>) -> (ChoicesFile, Rating) {
   claim if succeeds { identical(result.1.gaugings.value, old gaugings) }
 
   contents = read_if_present(path)
-  saved = if contents is some(bytes) {
-    Choices.from_json(bytes)
+  Restored { rating, missing } = if contents is some(bytes) {
+    Choices.from_json(bytes).restore(gaugings)
   } else {
-    Choices { selected: [], datum_shifts: [] }
+    Restored { rating: Rating.new(gaugings), missing: [] }
   }
 
-  choices.Restored { rating, missing } = saved.restore(gaugings)
   (ChoicesFile { missing, contents, saved: rating }, rating)
 }
 
