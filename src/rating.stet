@@ -163,6 +163,8 @@ pub fn Rating.add_break(edit self, stage: RecordedStage) {
   claim every earlier in old @breaks { @breaks.has(earlier) }
 
   position = segments.index_of(stage, @breaks)
+
+  // allow(slow-guard): Checking their order is quick, since there are three breaks at most.
   breaks = Breaks(@breaks[..position] + [stage] + @breaks[position..])
   @choose(@selected, @shifts, breaks)
 }
@@ -173,6 +175,7 @@ pub fn Rating.remove_break(edit self, position: Size) {
   claim identical(self, Rating { ..old self, breaks: @breaks, segments: @segments })
   claim @breaks == (old @breaks)[..position] + (old @breaks)[position + 1..]
 
+  // allow(slow-guard): Checking their order is quick, since there are three breaks at most.
   breaks = Breaks(@breaks[..position] + @breaks[position + 1..])
   @choose(@selected, @shifts, breaks)
 }
