@@ -1,6 +1,6 @@
 // A Session runs the view with no terminal.
 import ./curve
-import ./gauging { Gauging, Metres }
+import ./gauging { Metres }
 import ./helpers { brook_csv, ford_csv, sample_gaugings }
 import ./screen_helpers {
   break_keys, ctrl_d, ctrl_q, ctrl_t, delete, down, enter, escape, frame_after, highlighted_after,
