@@ -108,6 +108,12 @@ pub fn App.submit_shift(edit self) {
   claim identical(@rating.gaugings, old @rating.gaugings)
     and @rating.selected == old @rating.selected
     and @rating.breaks == old @rating.breaks
+  claim if old @form is some(:datum(_)) {
+    @form is not some(:breaks(_))
+  } else {
+    identical(self, old self)
+  }
+
   claim if old @form is some(:datum(form)) and form.shift() returns shift {
     @rating.shifts == old @rating.shifts + [shift]
       and @form is none
@@ -135,6 +141,7 @@ pub fn App.remove_highlighted_shift(edit self) {
     and @rating.breaks == old @rating.breaks
   claim if old @form is some(:datum(form)) {
     @rating.shifts == (old @rating.shifts)[..form.cursor] + (old @rating.shifts)[form.cursor + 1..]
+      and @form is none
       and @highlights_worst_or_same(old self)
   } else {
     identical(self, old self)
@@ -152,6 +159,12 @@ pub fn App.submit_break(edit self) {
   claim identical(@rating.gaugings, old @rating.gaugings)
     and @rating.selected == old @rating.selected
     and @rating.shifts == old @rating.shifts
+  claim if old @form is some(:breaks(_)) {
+    @form is not some(:datum(_))
+  } else {
+    identical(self, old self)
+  }
+
   claim if old @form is some(:breaks(form)) and form.new_break(old @rating.breaks) returns stage {
     @rating.breaks.size == old @rating.breaks.size + 1
       and @rating.breaks.has(stage)
@@ -180,6 +193,7 @@ pub fn App.remove_highlighted_break(edit self) {
     and @rating.shifts == old @rating.shifts
   claim if old @form is some(:breaks(form)) {
     @rating.breaks == (old @rating.breaks)[..form.cursor] + (old @rating.breaks)[form.cursor + 1..]
+      and @form is none
       and @highlights_worst_or_same(old self)
   } else {
     identical(self, old self)
